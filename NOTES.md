@@ -1,0 +1,20 @@
+# Notes
+
+## Open questions
+- **Is deleting a report that isn't there a change?** Here every write or delete is one, whatever
+  the report held, so it can win or lose a conflict. The other reading would let two overlapping
+  transactions both commit when one creates a report and the other deletes it.
+- **Is a commit that was cut off before its acknowledgment saved?** No store can tell whether its
+  answer got out, so such a commit is there on reopening either whole or not at all.
+- **Does "killed" include a power cut?** It's taken to, so a commit waits for the disk.
+
+## Rules that must always hold
+1. My transaction sees the store as it stood when I began, plus my own changes, and nothing else.
+2. If two of us overlap and change the same report, the first to commit wins, and the other saves
+   nothing. Nobody is refused for any other overlap.
+3. Vacuum changes nothing that anyone can see, however old their transaction is, nor who wins a
+   conflict.
+4. Once I'm told that my work is committed, it survives a kill at any moment, even during vacuum or
+   recovery.
+5. Work that wasn't committed leaves no trace, and no commit is ever saved in part.
+6. A damaged file is reported. It's never passed off as a report, or as an older state of the store.
