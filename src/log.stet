@@ -1,0 +1,181 @@
+// The file that holds every version:
+//
+//   signature | mark | version … seal | version … seal | …
+//
+// All but the signature are frames. A commit adds its versions and a seal, and syncs them. Only
+// then does it move the mark, which says where the committed bytes end. So whatever is past the
+// mark was never acknowledged and can be cut off, while a bad frame before it is damage and not a
+// crash.
+import bytes { Bytes }
+import io
+import ./chain { CommitNumber, Place, Version }
+import ./frame
+
+const signature = "scout reports 1\n"
+const mark_size = frame.header_size + 8
+const first_entry = signature.size + mark_size
+
+// Frames are gathered until there are this many bytes, and then written together.
+const buffer_size = 1 << 20
+
+// A version as it's saved. A deletion has no text.
+pub data Record { name: Text, commit: CommitNumber, text: Text? }
+
+// A seal ends a whole commit, and has its number.
+type Entry = version(Record) | seal(CommitNumber)
+
+Entry is Bytes { is_saved = true }
+
+pub type LogError = not_a_log | damaged(offset: Size) | needs_reopening
+
+pub LogError is Shown {
+  fn text(self) -> LogLine {
+    match self {
+      :not_a_log => "reports.log isn't a store of reports"
+      :damaged(offset) => "reports.log is damaged at byte {offset}"
+      :needs_reopening => "the store has to be reopened, since a write to it failed"
+    }
+  }
+}
+
+pub type Log {
+  file: io.File,
+  pub readonly last_commit: CommitNumber = 0,
+  written_size: Size = first_entry,  // where `unwritten` goes in the file
+  unwritten: List<u8> = [],
+  // After a failed write, only recovery can tell what the file holds.
+  has_failed: Bool = false,
+}
+
+fn log_path(folder: Path) -> Path { "{folder}/reports.log" }
+
+// A new log is written here, and takes the log's name once it's whole.
+fn draft_path(folder: Path) -> Path { "{folder}/reports.draft" }
+
+// Opens the log in a folder, and creates it if there's none. Passes each committed version to
+// `found`, oldest first, which returns false if it's out of order. A damaged log is left as it is.
+pub fn Log.open(folder: Path, found: fn(Str, Version) -> Bool) -> Log {
+  io.remove(draft_path(folder), durable: false)
+  if not io.exists(log_path(folder)) { publish(Log.draft(folder), folder, 0) }
+
+  // This also syncs the file's name, in case the run that renamed it was killed before it could.
+  file = io.open_to_write(log_path(folder))
+  end = committed_end(file)
+  last_commit = replay(file, end, found)
+
+  // The mark that was read may not have reached the disk, so it's written again.
+  file.resize(end)
+  set_mark(file, end)
+  Log { file, last_commit, written_size: end }
+}
+
+fn Log.draft(folder: Path) -> Log {
+  file = io.create_new(draft_path(folder), replacing: log_path(folder))
+  file.write_at(0, signature)
+  Log { file }
+}
+
+fn publish(take draft: Log, folder: Path, last_commit: CommitNumber) {
+  draft.seal(last_commit)
+  (take draft.file).close()
+  io.rename(draft_path(folder), log_path(folder))
+}
+
+// Returns where the committed bytes end.
+fn committed_end(file: io.File) -> Size {
+  if file.read_exact(0, signature.size) != signature.bytes { fail LogError.not_a_log }
+  mark = file.read_exact(signature.size, mark_size) else fail LogError.damaged(signature.size)
+  size = file.size()
+
+  // A crash can tear the mark only while it moves, and by then the whole file is synced commits.
+  payload = frame.unwrap(mark) else return size
+  end = payload.le64(0) else panic("a mark's payload has eight bytes")
+  if end > u64(size) { fail LogError.damaged(size) }
+  Size(end)
+}
+
+// Makes the bytes before `end` durable, and then commits them.
+fn set_mark(file: io.File, end: Size) {
+  file.sync()
+  file.write_at(signature.size, frame.wrap(u64(end).le_bytes()))
+  file.sync()
+}
+
+// Reads the entries up to `end`, and returns the number of the last commit.
+fn replay(file: io.File, end: Size, found: fn(Str, Version) -> Bool) -> CommitNumber {
+  var reader = file.reader(at: first_entry), offset: Size = first_entry
+  var seal: CommitNumber? = none
+  while offset < end {
+    damage = LogError.damaged(offset)
+    _ = reader.fill(frame.header_size)
+    size = frame.size_of(reader.buffered()) else fail damage
+    if size > end - offset or reader.fill(size) < size { fail damage }
+
+    match decode(reader.buffered()[..size]) else fail damage {
+      :version(record) => {
+        if not found(record.name, record.version_at(Place { offset, size })) { fail damage }
+        seal = none
+      }
+      :seal(commit) => seal = commit
+    }
+
+    reader.skip(size)
+    offset += size
+  }
+
+  seal else fail LogError.damaged(end)
+}
+
+fn decode(framed: [u8]) -> Entry? { bytes.try_decode<Entry>(try frame.unwrap(framed)) }
+
+fn Record.version_at(self, place: Place) -> Version {
+  Version { commit: @commit, is_deletion: @text is none, place }
+}
+
+// Reads a version from the file, and checks it again, since the disk may have decayed meanwhile.
+pub fn Log.read(self, version: Version) -> Record {
+  damage = LogError.damaged(version.place.offset)
+  framed = @file.read_exact(version.place.offset, version.place.size) else fail damage
+  some(:version(record)) = decode(framed) else fail damage
+  record
+}
+
+// Saves the changes as the next commit, and returns each one's version once they're all durable.
+// After a failure, the next `open` finds all of them or none.
+pub fn Log.commit(edit self, changes: Map<Text, Text?>) -> Map<Text, Version> {
+  if @has_failed { fail LogError.needs_reopening }
+  @has_failed = true
+
+  commit = @last_commit + 1
+  var versions = Map<Text, Version>()
+  for name, text in changes { versions[name] = @add_version(Record { name, commit, text }) }
+  @seal(commit)
+
+  @has_failed = false
+  versions
+}
+
+fn Log.add_version(edit self, take record: Record) -> Version {
+  record.version_at(@add(:version(record)))
+}
+
+fn Log.add(edit self, entry: Entry) -> Place {
+  framed = frame.wrap(bytes.encode(entry))
+  place = Place { offset: @written_size + @unwritten.size, size: framed.size }
+  @unwritten.extend(framed)
+  if @unwritten.size >= buffer_size { @flush() }
+  place
+}
+
+fn Log.flush(edit self) {
+  @file.write_at(@written_size, @unwritten)
+  @written_size += @unwritten.size
+  @unwritten.clear()
+}
+
+fn Log.seal(edit self, commit: CommitNumber) {
+  _ = @add(:seal(commit))
+  @flush()
+  set_mark(@file, @written_size)
+  @last_commit = commit
+}

@@ -1,0 +1,114 @@
+import system { FakeDisk }
+
+with Fs, Disk, FileInfo, FileControl = FakeDisk.new()
+
+const path = "club/reports.log"
+
+fn open_log() -> Log {
+  io.make_folders("club")
+  Log.open("club", (_, _) => true)
+}
+
+// Reopens the log, and returns all that's in it.
+fn saved_records() -> List<Record> {
+  var versions = List<Version>()
+  log = Log.open("club", (_, version) => {
+    versions.push(version)
+    true
+  })
+
+  versions.map(version => log.read(version))
+}
+
+fn one_change(name: Str, text: Text?) -> Map<Text, Text?> { Map.of_pairs([(copy name, text)]) }
+
+// Returns the file's size after the first of the two commits.
+fn commit_twice() -> Size {
+  var log = open_log()
+  _ = log.commit(one_change("okafor", "quick"))
+  first_end = log.written_size
+  _ = log.commit(Map.of_pairs([("okafor", none), ("silva", some("tall"))]))
+  first_end
+}
+
+const both_commits: List<Record> = [
+  Record { name: "okafor", commit: 1, text: "quick" },
+  Record { name: "okafor", commit: 2, text: none },
+  Record { name: "silva", commit: 2, text: "tall" },
+]
+
+test "commits and their numbers survive a power cut" {
+  _ = commit_twice()
+  Disk.restart(0)
+  expect saved_records() == both_commits
+  expect open_log().last_commit == 2
+}
+
+test "recovery cuts off what's past the mark, even a whole commit" {
+  first_end = commit_twice()
+  set_mark(io.open_to_write(path), first_end)
+  expect saved_records() == both_commits[..1]
+  expect Fs.files[path].size == first_end
+}
+
+test "damage to any byte is reported, apart from the mark's, which is repaired" {
+  _ = commit_twice()
+  intact = copy Fs.files[path]
+  for offset in 0..intact.size {
+    var damaged = copy intact
+    damaged[offset] ^= 0x10
+    Fs.write_file(path, damaged)
+
+    if signature.size <= offset < first_entry {
+      expect saved_records() == both_commits
+      expect Fs.files[path] == intact
+      continue
+    }
+
+    if offset < signature.size {
+      expect saved_records() fails LogError.not_a_log
+    } else {
+      expect saved_records() fails LogError.damaged(_)
+    }
+
+    expect Fs.files[path] == damaged
+  }
+}
+
+test "a log that has lost its end is reported, even if the cut is between commits" {
+  _ = commit_twice()
+  intact = copy Fs.files[path]
+  for size in signature.size..intact.size {
+    Fs.write_file(path, intact[..size])
+    expect saved_records() fails LogError.damaged(_)
+  }
+}
+
+test "part of a commit isn't accepted, even if the mark is lost too" {
+  _ = commit_twice()
+  var damaged = copy Fs.files[path]
+  damaged.truncate(damaged.size - frame.wrap(bytes.encode(Entry.seal(2))).size)
+  damaged[signature.size] ^= 1
+  Fs.write_file(path, damaged)
+  expect saved_records() fails LogError.damaged(_)
+}
+
+test "versions that are out of order are damage" {
+  _ = commit_twice()
+  expect Log.open("club", (_, _) => false) fails LogError.damaged(_)
+}
+
+test "damage that comes after opening is reported by the read" {
+  var log = open_log()
+  version = log.commit(one_change("okafor", "quick"))["okafor"]
+  io.open_to_write(path).write_at(version.place.offset + version.place.size - 1, "?")
+  expect log.read(version) fails LogError.damaged(_)
+}
+
+test "after a failed commit, nothing is written until the log is reopened" {
+  var log = open_log()
+  Fs.failing_syncs = 1
+  expect log.commit(one_change("okafor", "quick")) fails io.Error { .. }
+  expect log.commit(one_change("silva", "tall")) fails LogError.needs_reopening
+  expect saved_records().is_empty()
+}
