@@ -1,0 +1,109 @@
+// The storage engine: transactions with snapshot isolation, over a log and its index.
+//
+// A transaction's changes stay in memory until it commits, so the log never has uncommitted work to
+// undo. The caller names each transaction, and may use the name again once that one has ended.
+import io
+import ./chain { CommitNumber }
+import ./index { Index }
+import ./log { Log }
+
+// `changes` has each report's latest text, or none if it was deleted.
+type Transaction { snapshot: CommitNumber, changes: Map<Text, Text?> = Map() }
+
+pub type Misuse = already_open(transaction: Text) | not_open(transaction: Text)
+
+pub Misuse is Shown {
+  fn text(self) -> LogLine {
+    match self {
+      :already_open(transaction) => "transaction {transaction} is already open"
+      :not_open(transaction) => "transaction {transaction} isn't open"
+    }
+  }
+}
+
+pub program_only type Store {
+  log: Log,
+  index: Index,
+  transactions: Map<Text, Transaction> = Map(),
+  lock: io.Lock,
+}
+
+// Opens the store in a folder, creating or recovering it as needed. Fails with `busy` if it's open
+// elsewhere.
+pub fn Store.open(folder: Path) -> Store {
+  io.make_folders(folder)
+  lock = io.lock("{folder}/", wait: 0s)
+  var index = Index.new()
+  log = Log.open(folder, (name, version) => index.add(name, version))
+  Store { log, index, lock }
+}
+
+pub fn Store.begin(edit self, transaction: Str) {
+  if @transactions.has(transaction) { fail Misuse.already_open(transaction) }
+  @transactions[transaction] = Transaction { snapshot: @log.last_commit }
+}
+
+// Returns a report's text as the transaction sees it, or none if it sees no such report.
+pub fn Store.read(self, transaction: Str, name: Str) -> Text? {
+  reader = @transactions.get(transaction) else fail Misuse.not_open(transaction)
+  if reader.changes.get(name) is some(own_text) { return own_text }
+  @log.read(try @index.find(name, reader.snapshot)).text
+}
+
+// Returns the names of the reports that the transaction sees, sorted.
+pub fn Store.list(self, transaction: Str) -> List<Text> {
+  reader = @transactions.get(transaction) else fail Misuse.not_open(transaction)
+  var names = @index.names_at(reader.snapshot)
+  names.retain(name => not reader.changes.has(name))
+  for name, text in reader.changes {
+    if text is not none { names.push(name) }
+  }
+
+  names.sort()
+  names
+}
+
+pub fn Store.write(edit self, transaction: Str, name: Str, text: Str) {
+  @change(transaction, name, copy text)
+}
+
+pub fn Store.delete(edit self, transaction: Str, name: Str) { @change(transaction, name, none) }
+
+fn Store.change(edit self, transaction: Str, name: Str, take text: Text?) {
+  edit writer = @transactions.get(transaction) else fail Misuse.not_open(transaction)
+  writer.changes[name] = text
+}
+
+// Ends the transaction, and saves nothing.
+pub fn Store.abandon(edit self, transaction: Str) { _ = @end(transaction) }
+
+// `conflict` names a report that an overlapping transaction changed and committed first.
+pub type Outcome = committed | conflict(name: Text)
+
+// Ends the transaction, and saves all of its changes durably, or none of them.
+pub fn Store.commit(edit self, transaction: Str) -> Outcome {
+  ended = @end(transaction)
+  if ended.first_conflict(@index) is some(name) { return :conflict(name) }
+  if ended.changes.is_empty() { return :committed }
+
+  for name, version in @log.commit(ended.changes) {
+    if not @index.add(name, version) { panic("a new commit is later than every version") }
+  }
+
+  :committed
+}
+
+fn Transaction.first_conflict(self, index: Index) -> Text? {
+  for name, _ in @changes {
+    if index.has_changed_since(name, @snapshot) { return name }
+  }
+
+  none
+}
+
+fn Store.end(edit self, transaction: Str) -> Transaction {
+  @transactions.swap_remove(transaction) else fail Misuse.not_open(transaction)
+}
+
+// Returns the names of the transactions that haven't ended, sorted.
+pub fn Store.open_transactions(self) -> List<Text> { @transactions.keys().sorted() }

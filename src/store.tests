@@ -1,0 +1,96 @@
+import system { FakeDisk }
+
+with Fs, Disk, FileInfo, FileControl = FakeDisk.new()
+
+// Commits one change in a transaction of its own.
+fn Store.save(edit self, name: Str, text: Text?) {
+  @begin("saver")
+  @change("saver", name, text)
+  expect @commit("saver") == :committed
+}
+
+// Returns a store that has a report on okafor, and in which ann and bo have just begun.
+fn store_with_two_scouts() -> Store {
+  var store = Store.open("club")
+  store.save("okafor", "quick")
+  store.begin("ann")
+  store.begin("bo")
+  store
+}
+
+test "a transaction sees its own changes, and nobody else does" {
+  var store = store_with_two_scouts()
+  store.write("ann", "silva", "tall")
+  store.delete("ann", "okafor")
+  expect store.read("ann", "silva") == "tall" and store.read("ann", "okafor") is none
+  expect store.list("ann") == ["silva"]
+  expect store.read("bo", "silva") is none and store.read("bo", "okafor") == "quick"
+  expect store.list("bo") == ["okafor"]
+}
+
+test "a snapshot is fixed at the beginning, and not at the first read" {
+  var store = store_with_two_scouts()
+  store.save("okafor", each(none, some("slow")))
+  store.save("silva", "tall")
+  expect store.read("ann", "okafor") == "quick"
+  expect store.list("ann") == ["okafor"]
+  expect store.commit("ann") == :committed
+}
+
+test "the first to commit wins, and the other saves nothing" {
+  var store = store_with_two_scouts()
+  name = each("okafor", "new")
+  store.write("bo", "silva", "tall")
+  store.change("bo", name, each(none, some("from bo")))
+  winning_text: Text? = each(none, some("from ann"))
+  store.change("ann", name, winning_text)
+  expect store.commit("ann") == :committed
+  expect store.commit("bo") == :conflict(name)
+
+  store.begin("cy")
+  expect store.read("cy", name) == winning_text
+  expect store.read("cy", "silva") is none
+}
+
+test "changes to different reports don't conflict, whatever was read" {
+  var store = store_with_two_scouts()
+  expect store.read("bo", "okafor") == "quick"
+  store.write("ann", "okafor", "slow")
+  store.write("bo", "silva", "slower than okafor")
+  expect store.commit("ann") == :committed
+  expect store.commit("bo") == :committed
+}
+
+test "abandoned work stands in nobody's way" {
+  var store = store_with_two_scouts()
+  store.write("ann", "okafor", "slow")
+  store.write("bo", "okafor", "very quick")
+  store.abandon("ann")
+  expect store.commit("bo") == :committed
+}
+
+test "reopening keeps just what was committed" {
+  var store = store_with_two_scouts()
+  store.write("ann", "okafor", "slow")
+  _ = take store
+
+  var reopened = Store.open("club")
+  expect reopened.open_transactions().is_empty()
+  reopened.begin("cy")
+  expect reopened.read("cy", "okafor") == "quick"
+}
+
+test "a transaction begins once and ends once" {
+  var store = store_with_two_scouts()
+  expect store.begin("ann") fails Misuse.already_open("ann")
+  store.abandon("ann")
+  expect store.commit("ann") fails Misuse.not_open("ann")
+  expect store.read("ann", "okafor") fails Misuse.not_open("ann")
+  expect store.write("ann", "okafor", "slow") fails Misuse.not_open("ann")
+  expect store.open_transactions() == ["bo"]
+}
+
+test "a store can't be open twice" {
+  _store = Store.open("club")
+  expect Store.open("club") fails io.Error { reason: :busy, .. }
+}
