@@ -21,6 +21,12 @@ pub Misuse is Shown {
   }
 }
 
+pub type InUse {}
+
+pub InUse is Shown {
+  fn text(self) -> LogLine { "the store is in use by another run" }
+}
+
 pub program_only type Store {
   log: Log,
   index: Index,
@@ -28,11 +34,10 @@ pub program_only type Store {
   lock: io.Lock,
 }
 
-// Opens the store in a folder, creating or recovering it as needed. Fails with `busy` if it's open
-// elsewhere.
+// Opens the store in a folder, creating or recovering it as needed.
 pub fn Store.open(folder: Path) -> Store {
   io.make_folders(folder)
-  lock = io.lock("{folder}/", wait: 0s)
+  lock = io.lock("{folder}/", wait: 0s) catch io.Error { reason: :busy, .. } { fail InUse {} }
   var index = Index.new()
   log = Log.open(folder, (name, version) => index.add(name, version))
   Store { log, index, lock }

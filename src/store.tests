@@ -92,5 +92,5 @@ test "a transaction begins once and ends once" {
 
 test "a store can't be open twice" {
   _store = Store.open("club")
-  expect Store.open("club") fails io.Error { reason: :busy, .. }
+  expect Store.open("club") fails InUse {}
 }

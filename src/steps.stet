@@ -1,0 +1,38 @@
+// Carries out a script's steps on a store, and words the answers.
+import ./script { Step }
+import ./store { Store }
+
+// Returns the step's answer, which is one line.
+pub fn perform(edit store: Store, step: Step) -> Text {
+  match step {
+    :begin(transaction) => {
+      store.begin(transaction)
+      "{transaction} began"
+    }
+    :read(transaction, report) => match store.read(transaction, report) {
+      some(text) => "{transaction} read {report}: {text}"
+      none => "{transaction} found no {report}"
+    }
+    :write(transaction, report, text) => {
+      store.write(transaction, report, text)
+      "{transaction} wrote {report}"
+    }
+    :delete(transaction, report) => {
+      store.delete(transaction, report)
+      "{transaction} deleted {report}"
+    }
+    :list(transaction) => {
+      names = store.list(transaction)
+      if names.is_empty() { return "{transaction} sees no reports" }
+      "{transaction} sees: {names.join(" ")}"
+    }
+    :commit(transaction) => match store.commit(transaction) {
+      :committed => "{transaction} committed"
+      :conflict(report) => "{transaction} saved nothing: conflict on {report}"
+    }
+    :abandon(transaction) => {
+      store.abandon(transaction)
+      "{transaction} abandoned"
+    }
+  }
+}
