@@ -42,6 +42,24 @@ spec fn is_current(versions: [Version], index: Int, snapshot: Int) -> Bool {
     and (index + 1 == versions.size or snapshot < versions[index + 1].commit)
 }
 
+// What a snapshot sees, found by walking back from the newest version.
+pub spec fn seen(versions: [Version], snapshot: Int) -> Version? {
+  newest = try versions.last()
+  if newest.commit > snapshot { return seen(versions[..versions.size - 1], snapshot) }
+  if newest.is_deletion { none } else { newest }
+}
+
+// Later versions make no difference to a snapshot.
+proof fn later_are_unseen(versions: [Version], included: Int, snapshot: Int) {
+  require 0 <= included <= versions.size
+  require every i in included..versions.size { versions[i].commit > snapshot }
+  claim seen(versions, snapshot) == seen(versions[..included], snapshot)
+
+  if included < versions.size {
+    later_are_unseen(versions[..versions.size - 1], included, snapshot)
+  }
+}
+
 // Returns the version that a snapshot sees, or none if the report didn't exist then.
 pub fn Chain.visible_at(self, snapshot: CommitNumber) -> Version? {
   claim every i in 0..@versions.size {
@@ -52,7 +70,86 @@ pub fn Chain.visible_at(self, snapshot: CommitNumber) -> Version? {
 
   claim if (every version in @versions { version.commit > snapshot }) { result is none }
 
+  claim result == seen(@versions, snapshot)
+
   included = @versions.partition_point(version => version.commit <= snapshot)
+  proof later_are_unseen(@versions, included, snapshot)
   current = try @versions[..included].last()
   if current.is_deletion { none } else { current }
+}
+
+// The snapshots of the open transactions, in ascending order.
+pub type Snapshots { pub readonly ascending: List<CommitNumber> }
+  claim @ascending.is_sorted()
+
+pub fn Snapshots.of(snapshots: [CommitNumber]) -> Snapshots {
+  claim every snapshot in snapshots { result.ascending.has(snapshot) }
+  claim every snapshot in result.ascending { snapshots.has(snapshot) }
+
+  Snapshots { ascending: snapshots.sorted() }
+}
+
+// Returns true if some snapshot is at least `from` and less than `until`.
+fn Snapshots.has_between(self, from: CommitNumber, until: CommitNumber) -> Bool {
+  claim result == any snapshot in @ascending { from <= snapshot < until }
+
+  earlier = @ascending.partition_point(snapshot => snapshot < from)
+  @ascending.get(earlier) is some(first) and first < until
+}
+
+// True of an open transaction's snapshot, and of any that a later transaction could get.
+spec fn is_open_or_future(snapshot: Int, open: Snapshots, versions: [Version]) -> Bool {
+  (any held in open.ascending { held == snapshot })
+    or every version in versions { version.commit <= snapshot }
+}
+
+// Returns what vacuum has to keep for the open transactions and for any that begin later.
+pub fn Chain.pruned(self, open: Snapshots) -> Chain {
+  // No reader is disturbed, and no conflict is missed or made up.
+  claim every snapshot: CommitNumber {
+    if is_open_or_future(snapshot, open, @versions) {
+      seen(result.versions, snapshot) == seen(@versions, snapshot)
+    }
+  }
+
+  claim every snapshot: CommitNumber {
+    if is_open_or_future(snapshot, open, @versions) {
+      result.has_changed_since(snapshot) == @has_changed_since(snapshot)
+    }
+  }
+
+  // No old text stays unless an open transaction sees it.
+  claim every version in result.versions {
+    version.is_deletion
+      or version == @versions.last()
+      or any snapshot in open.ascending { seen(@versions, snapshot) == version }
+  }
+
+  var kept = List<Version>()
+  for i, version in @versions {
+    invariant every a in 0..kept.size {
+      every b in 0..a { kept[b].commit < kept[a].commit }
+    }
+
+    invariant every earlier in kept { @versions[..i].has(earlier) }
+    invariant every snapshot: CommitNumber {
+      if is_open_or_future(snapshot, open, @versions)
+          and (i == @versions.size or snapshot < @versions[i].commit) {
+        seen(kept, snapshot) == seen(@versions[..i], snapshot)
+      }
+    }
+
+    // A deletion looks just like no version at all, unless it hides an older text.
+    makes_a_difference =
+      not version.is_deletion or (kept.last() is some(last) and not last.is_deletion)
+    is_needed = match @versions.get(i + 1) {
+      some(next) => makes_a_difference and open.has_between(version.commit, next.commit)
+      // The newest is also how a transaction that began before it learns of a conflict.
+      none => makes_a_difference or open.has_between(0, version.commit)
+    }
+
+    if is_needed { kept.push(version) }
+  }
+
+  Chain { versions: kept }
 }

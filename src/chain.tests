@@ -29,3 +29,26 @@ test "a version that isn't the newest is refused" {
   expect not chain.add(deleted(each(1, 2)))
   expect chain.versions == [written(2)]
 }
+
+fn kept_commits(versions: [Version], open: [CommitNumber]) -> List<Int> {
+  chain_of(versions).pruned(Snapshots.of(open)).versions.map(version => version.commit)
+}
+
+test "vacuum keeps the newest version, and each that an open snapshot sees" {
+  versions = [written(1), written(3), written(5), written(7)]
+  expect kept_commits(versions, []) == [7]
+  expect kept_commits(versions, [0, 7, 9]) == [7]
+  expect kept_commits(versions, [3]) == [3, 7]
+
+  // An old reader doesn't hold back the versions that came and went after it began.
+  expect kept_commits(versions, [6, 1, 2, 1]) == [1, 5, 7]
+}
+
+test "vacuum keeps a deletion only to hide a text or to show a conflict" {
+  expect kept_commits([written(1), deleted(2)], [2]) == []
+  expect kept_commits([written(1), deleted(2)], [1]) == [1, 2]
+  expect kept_commits([written(1), deleted(2)], [0]) == [2]
+  expect kept_commits([written(1), deleted(2), written(3)], [2]) == [3]
+  expect kept_commits([written(1), deleted(2), written(3)], [1, 2]) == [1, 2, 3]
+  expect kept_commits([written(1), deleted(2), deleted(3), written(4)], [1, 2, 3]) == [1, 2, 4]
+}
