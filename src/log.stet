@@ -8,7 +8,7 @@
 // crash.
 import bytes { Bytes }
 import io
-import ./chain { CommitNumber, Place, Version }
+import ./chain { Chain, CommitNumber, Place, Version }
 import ./frame
 
 const signature = "scout reports 1\n"
@@ -39,6 +39,7 @@ pub LogError is Shown {
 }
 
 pub type Log {
+  folder: Path,
   file: io.File,
   pub readonly last_commit: CommitNumber = 0,
   written_size: Size = first_entry,  // where `unwritten` goes in the file
@@ -56,7 +57,7 @@ fn draft_path(folder: Path) -> Path { "{folder}/reports.draft" }
 // `found`, oldest first, which returns false if it's out of order. A damaged log is left as it is.
 pub fn Log.open(folder: Path, found: fn(Str, Version) -> Bool) -> Log {
   io.remove(draft_path(folder), durable: false)
-  if not io.exists(log_path(folder)) { publish(Log.draft(folder), folder, 0) }
+  if not io.exists(log_path(folder)) { Log.draft(folder).publish(0) }
 
   // This also syncs the file's name, in case the run that renamed it was killed before it could.
   file = io.open_to_write(log_path(folder))
@@ -66,19 +67,20 @@ pub fn Log.open(folder: Path, found: fn(Str, Version) -> Bool) -> Log {
   // The mark that was read may not have reached the disk, so it's written again.
   file.resize(end)
   set_mark(file, end)
-  Log { file, last_commit, written_size: end }
+  Log { folder, file, last_commit, written_size: end }
 }
 
 fn Log.draft(folder: Path) -> Log {
   file = io.create_new(draft_path(folder), replacing: log_path(folder))
   file.write_at(0, signature)
-  Log { file }
+  Log { folder, file }
 }
 
-fn publish(take draft: Log, folder: Path, last_commit: CommitNumber) {
-  draft.seal(last_commit)
-  (take draft.file).close()
-  io.rename(draft_path(folder), log_path(folder))
+// Puts a draft in the log's place, in one step.
+fn Log.publish(take self, last_commit: CommitNumber) {
+  @seal(last_commit)
+  (take @file).close()
+  io.rename(draft_path(@folder), log_path(@folder))
 }
 
 // Returns where the committed bytes end.
@@ -153,6 +155,31 @@ pub fn Log.commit(edit self, changes: Map<Text, Text?>) -> Map<Text, Version> {
 
   @has_failed = false
   versions
+}
+
+// Replaces the log with one that has only these versions, and passes them to `found` in their new
+// places, as `open` does. A crash leaves the old log or the new one. After a failure, the old
+// places can still be read.
+pub fn Log.rewrite(edit self, kept: Map<Text, Chain>, found: fn(Str, Version) -> Bool) {
+  if @has_failed { fail LogError.needs_reopening }
+  @has_failed = true
+
+  @save_copy(kept) catch e {
+    // The draft may be what filled the disk. If it can't be removed now, the next `open` does that.
+    io.remove(draft_path(@folder), durable: false) catch _ {}
+    fail e
+  }
+
+  self = Log.open(@folder, found)
+}
+
+fn Log.save_copy(self, kept: Map<Text, Chain>) {
+  var draft = Log.draft(@folder)
+  for _, chain in kept {
+    for version in chain.versions { _ = draft.add_version(@read(version)) }
+  }
+
+  draft.publish(@last_commit)
 }
 
 fn Log.add_version(edit self, take record: Record) -> Version {

@@ -37,6 +37,24 @@ test "each step is answered, and commits are there in the next run" with scenari
   })
 }
 
+test "vacuum clears what nobody can see from a report's chain" with scenarios {
+  with_tool(() => expect_answers([
+    ("begin ann", "ann began"),
+    ("write ann okafor Quick", "ann wrote okafor"),
+    ("commit ann", "ann committed"),
+    ("begin bo", "bo began"),
+    ("begin ann", "ann began"),
+    ("delete ann okafor", "ann deleted okafor"),
+    ("commit ann", "ann committed"),
+    ("vacuum", "vacuum removed 0 versions"),
+    ("versions okafor", "okafor: written by commit 1, deleted by commit 2"),
+    ("read bo okafor", "bo read okafor: Quick"),
+    ("commit bo", "bo committed"),
+    ("vacuum", "vacuum removed 2 versions"),
+    ("versions okafor", "okafor has no versions"),
+  ]))
+}
+
 test "what's open at the end of a script is abandoned" with scenarios {
   with_tool(() => {
     write_file("script", "# A comment.\r\n\r\nbegin ann\r\nwrite ann okafor Quick")

@@ -8,6 +8,8 @@ pub type Step =
   | list(transaction: Str)
   | commit(transaction: Str)
   | abandon(transaction: Str)
+  | vacuum
+  | versions(report: Str)
 
 table Verb | usage: Str {
   begin    | "begin TRANSACTION"
@@ -17,6 +19,8 @@ table Verb | usage: Str {
   list     | "list TRANSACTION"
   commit   | "commit TRANSACTION"
   abandon  | "abandon TRANSACTION"
+  vacuum   | "vacuum"
+  versions | "versions REPORT"
 }
 
 pub type SyntaxError = not_utf8 | unknown_step(word: Text) | wrong_operands(usage: Text)
@@ -47,6 +51,8 @@ pub fn parse(line: [u8]) -> Step? {
     (:list, [transaction]) => :list(transaction)
     (:commit, [transaction]) => :commit(transaction)
     (:abandon, [transaction]) => :abandon(transaction)
+    (:vacuum, []) => :vacuum
+    (:versions, [report]) => :versions(report)
     else => fail SyntaxError.wrong_operands(verb.usage)
   }
 }

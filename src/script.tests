@@ -5,6 +5,8 @@ test parse {
   "list ann"          => Step.list("ann")
   "\t commit   ann "  => Step.commit("ann")
   "abandon ann"       => Step.abandon("ann")
+  "vacuum"            => Step.vacuum
+  "versions okafor"   => Step.versions("okafor")
   ""                  => none
   "  # begin ann"     => none
 }

@@ -1,4 +1,5 @@
 // Carries out a script's steps on a store, and words the answers.
+import ./chain { Version }
 import ./script { Step }
 import ./store { Store }
 
@@ -34,5 +35,15 @@ pub fn perform(edit store: Store, step: Step) -> Text {
       store.abandon(transaction)
       "{transaction} abandoned"
     }
+    :vacuum => "vacuum removed {store.vacuum().with_noun("version", "versions")}"
+    :versions(report) => {
+      versions = store.versions_of(report)
+      if versions.is_empty() { return "{report} has no versions" }
+      "{report}: {versions.map(describe).join(", ")}"
+    }
   }
+}
+
+fn describe(version: Version) -> Text {
+  "{if version.is_deletion { "deleted" } else { "written" }} by commit {version.commit}"
 }

@@ -3,7 +3,7 @@
 // A transaction's changes stay in memory until it commits, so the log never has uncommitted work to
 // undo. The caller names each transaction, and may use the name again once that one has ended.
 import io
-import ./chain { CommitNumber }
+import ./chain { CommitNumber, Snapshots, Version }
 import ./index { Index }
 import ./log { Log }
 
@@ -112,3 +112,18 @@ fn Store.end(edit self, transaction: Str) -> Transaction {
 
 // Returns the names of the transactions that haven't ended, sorted.
 pub fn Store.open_transactions(self) -> List<Text> { @transactions.keys().sorted() }
+
+// Removes the versions that no open or future transaction could see, and returns their number.
+pub fn Store.vacuum(edit self) -> Int {
+  kept = @index.pruned(Snapshots.of(@transactions.map((_, open) => open.snapshot)))
+  removed = @index.version_count() - kept.version_count()
+  if removed == 0 { return 0 }
+
+  var moved = Index.new()
+  @log.rewrite(kept.chains, (name, version) => moved.add(name, version))
+  @index = moved
+  removed
+}
+
+// Returns the committed versions of a report that are still stored, oldest first.
+pub fn Store.versions_of(self, name: Str) -> [Version] { @index.versions_of(name) }

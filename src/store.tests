@@ -94,3 +94,53 @@ test "a store can't be open twice" {
   _store = Store.open("club")
   expect Store.open("club") fails InUse {}
 }
+
+fn log_size() -> Int { Fs.files["club/reports.log"].size }
+
+test "an old reader keeps its view through many vacuums, and the file doesn't grow" {
+  var store = store_with_two_scouts(), sizes = Set<Int>()
+  store.save("okafor", "first revision")
+  for round in 10..30 {
+    store.save("okafor", "revision {round}")
+    expect store.vacuum() == 1
+    sizes.add(log_size())
+    expect store.read("ann", "okafor") == "quick"
+  }
+
+  expect sizes.size == 1
+  store.abandon("ann")
+  expect store.vacuum() == 0
+  store.abandon("bo")
+  expect store.vacuum() == 1
+}
+
+test "vacuum doesn't hide a conflict with a report that came and went" {
+  var store = store_with_two_scouts()
+  store.save("silva", "tall")
+  store.save("silva", none)
+  expect store.vacuum() == 1
+  store.write("ann", "silva", "short")
+  expect store.commit("ann") == :conflict("silva")
+}
+
+test "a deleted report leaves the file, and its commit numbers aren't used again" {
+  var store = Store.open("club")
+  empty_size = log_size()
+  store.save("okafor", "quick")
+  store.save("okafor", none)
+  expect store.vacuum() == 2
+  expect log_size() == empty_size
+
+  store.save("okafor", "back")
+  expect store.versions_of("okafor").map(version => version.commit) == [3]
+}
+
+test "a vacuum that fills the disk gives the space back, and readers carry on" {
+  var store = store_with_two_scouts()
+  store.save("okafor", "slow")
+  store.save("okafor", "slower")
+  Fs.free_bytes = 50
+  expect store.vacuum() fails io.Error { reason: :full, .. }
+  expect io.list_names("club") == ["reports.log"]
+  expect store.read("ann", "okafor") == "quick"
+}
