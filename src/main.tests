@@ -1,6 +1,7 @@
 // These tests run the real main on a simulated machine.
 import server/scenarios {
-  CommandResult, becomes_true, check_concurrent, read_file, run_command, start_command, write_file,
+  CommandResult, becomes_true, check_all_or_nothing, check_concurrent, power_loss, read_file,
+  run_command, start_command, write_file,
 }
 
 fn with_tool(scene: fn()) { scenarios.run(main, autostart: false, scene) }
@@ -116,4 +117,55 @@ test "two runs at once act as if one ran after the other" with scenarios {
     write_file("list", lines(["begin cy", "list cy"]))
     check_concurrent("club first", "club second", reads: ["club list"], busy: ["in use"])
   })
+}
+
+const revise =
+  "begin ann\nwrite ann okafor Slow\ndelete ann silva\nwrite ann ito Brave\ncommit ann\n"
+
+const show = "begin cy\nlist cy\nread cy okafor\nread cy silva\nread cy ito\n"
+
+// These try a kill, a power cut and a failing disk at each file operation, and again in recovery.
+test "whatever fails, a commit is saved whole or not at all" with scenarios {
+  with_tool(() => {
+    write_file("show", show)
+    _ = run_script(["begin bo", "write bo okafor Quick", "write bo silva Tall", "commit bo"])
+    check_all_or_nothing("club", input: revise, reads: ["club show"])
+  })
+}
+
+test "whatever fails, a vacuum is done whole or not at all" with scenarios {
+  with_tool(() => {
+    write_file("show", "{show}versions okafor\nversions silva\n")
+    _ = run_script(["begin bo", "write bo okafor Quick", "write bo silva Tall", "commit bo"])
+    _ = run_command("club", input: revise)
+    check_all_or_nothing("club", input: "vacuum\n", reads: ["club show"])
+  })
+}
+
+test "whatever fails, each commit that was printed is there on reopening" with scenarios {
+  with_tool(() => {
+    var script = "begin bo\nwrite bo uncommitted Never saved\n"
+    for round in 1..=3 {
+      script.add("begin ann\nwrite ann okafor {round}\ncommit ann\nvacuum\n")
+    }
+
+    acknowledged = simulate(() => run_command("club", input: script)).stdout.count("ann committed")
+
+    found = run_command("club", input: show)
+    expect found == shown_after(acknowledged) or found == shown_after(acknowledged + 1)
+    power_loss()
+    expect run_command("club", input: show) == found
+  })
+}
+
+fn shown_after(round: Int) -> CommandResult {
+  reports = if round == 0 {
+    "cy sees no reports\ncy found no okafor"
+  } else {
+    "cy sees: okafor\ncy read okafor: {round}"
+  }
+
+  CommandResult {
+    stdout: "cy began\n{reports}\ncy found no silva\ncy found no ito\ncy abandoned\n",
+  }
 }
