@@ -98,7 +98,7 @@ fn Snapshots.has_between(self, from: CommitNumber, until: CommitNumber) -> Bool 
 }
 
 // True of an open transaction's snapshot, and of any that a later transaction could get.
-spec fn is_open_or_future(snapshot: Int, open: Snapshots, versions: [Version]) -> Bool {
+pub spec fn is_open_or_future(snapshot: Int, open: Snapshots, versions: [Version]) -> Bool {
   (any held in open.ascending { held == snapshot })
     or every version in versions { version.commit <= snapshot }
 }

@@ -1,12 +1,21 @@
 // Every report's chain of versions. It's kept in memory, and rebuilt from the log on opening.
-import ./chain { Chain, CommitNumber, Snapshots, Version }
+import ./chain { Chain, CommitNumber, Snapshots, Version, is_open_or_future, seen }
 
 pub type Index { pub readonly chains: Map<Text, Chain> = Map() }
 
 pub fn Index.new() -> Index { Index {} }
 
+// A report that was never written has an empty chain.
+pub spec fn Index.history(self, name: Str) -> [Version] { history_in(@chains, name) }
+
+spec fn history_in(chains: Map<Text, Chain>, name: Str) -> [Version] {
+  if chains.get(name) is some(chain) { chain.versions } else { [] }
+}
+
 // Returns the version of a report that a snapshot sees, or none if it didn't exist then.
 pub fn Index.find(self, name: Str, snapshot: CommitNumber) -> Version? {
+  claim result == seen(@history(name), snapshot)
+
   (try @chains.get(name)).visible_at(snapshot)
 }
 
@@ -16,18 +25,55 @@ pub fn Index.names_at(self, snapshot: CommitNumber) -> List<Text> {
 }
 
 pub fn Index.has_changed_since(self, name: Str, snapshot: CommitNumber) -> Bool {
+  claim result == any version in @history(name) { version.commit > snapshot }
+
   @chains.get(name) is some(chain) and chain.has_changed_since(snapshot)
 }
 
 // Returns false, and adds nothing, unless the version is newer than the report's others.
 pub fn Index.add(edit self, name: Str, version: Version) -> Bool {
+  claim result == every earlier in (old self).history(name) { earlier.commit < version.commit }
+  claim if result { @history(name) == (old self).history(name) + [version] }
+  claim every other: Text {
+    other == name or @history(other) == (old self).history(other)
+  }
+
+  // A snapshot from before the version's commit sees what it did.
+  claim every report: Text {
+    every snapshot: CommitNumber {
+      if snapshot < version.commit {
+        seen(@history(report), snapshot) == seen((old self).history(report), snapshot)
+      }
+    }
+  }
+
   @chains.get_or_insert(name, Chain.new()).add(version)
 }
 
 // Returns the index as vacuum should leave it. A report with no versions left is forgotten.
 pub fn Index.pruned(self, open: Snapshots) -> Index {
+  claim every name: Text {
+    every snapshot: CommitNumber {
+      if is_open_or_future(snapshot, open, @history(name)) {
+        result.find(name, snapshot) == @find(name, snapshot)
+          and result.has_changed_since(name, snapshot) == @has_changed_since(name, snapshot)
+      }
+    }
+  }
+
   var chains = Map<Text, Chain>()
   for name, chain in @chains {
+    invariant every done, _ in chains { @chains.has(done) and not _rest.has(done) }
+    invariant every done: Text {
+      every snapshot: CommitNumber {
+        if not _rest.has(done) and is_open_or_future(snapshot, open, @history(done)) {
+          seen(history_in(chains, done), snapshot) == seen(@history(done), snapshot)
+            and (any version in history_in(chains, done) { version.commit > snapshot })
+              == any version in @history(done) { version.commit > snapshot }
+        }
+      }
+    }
+
     kept = chain.pruned(open)
     if not kept.versions.is_empty() { chains[name] = kept }
   }

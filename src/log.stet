@@ -98,6 +98,12 @@ fn committed_end(file: io.File) -> Size {
 
 // Makes the bytes before `end` durable, and then commits them.
 fn set_mark(file: io.File, end: Size) {
+  claim before io.File.write_at(_, _, _) { io.File.sync returned _ }
+  claim if succeeds { io.File.write_at returned _ }
+  claim if succeeds {
+    after io.File.write_at(_, _, _) returned _ { io.File.sync returned _ }
+  }
+
   file.sync()
   file.write_at(signature.size, frame.wrap(u64(end).le_bytes()))
   file.sync()
@@ -145,6 +151,17 @@ pub fn Log.read(self, version: Version) -> Record {
 // Saves the changes as the next commit, and returns each one's version once they're all durable.
 // After a failure, the next `open` finds all of them or none.
 pub fn Log.commit(edit self, changes: Map<Text, Text?>) -> Map<Text, Version> {
+  claim if succeeds { @last_commit == old @last_commit + 1 }
+  claim if succeeds {
+    every _, version in result { version.commit == @last_commit }
+  }
+
+  // Every write is synced before it returns.
+  claim if succeeds { set_mark returned _ }
+  claim if succeeds {
+    after io.File.write_at(_, _, _) returned _ { io.File.sync returned _ }
+  }
+
   if @has_failed { fail LogError.needs_reopening }
   @has_failed = true
 

@@ -87,6 +87,33 @@ pub type Outcome = committed | conflict(name: Text)
 
 // Ends the transaction, and saves all of its changes durably, or none of them.
 pub fn Store.commit(edit self, transaction: Str) -> Outcome {
+  // It loses exactly when someone has committed a change to one of its reports since it began.
+  claim if succeeds and (old @transactions).get(transaction) is some(work) {
+    (result is :conflict(_))
+      == any name, _ in work.changes { (old @index).has_changed_since(name, work.snapshot) }
+  }
+
+  // The loser saves nothing.
+  claim if succeeds and result is :conflict(_) {
+    Log.commit never called and identical(@index, old @index)
+  }
+
+  // The winner isn't told so until the log has its changes.
+  claim if succeeds
+      and result is :committed
+      and (old @transactions).get(transaction) is some(work) {
+    work.changes.is_empty() or any Log.commit(_, changes) returned _ { changes == work.changes }
+  }
+
+  // No snapshot that has been taken sees anything different.
+  claim every name: Text {
+    every snapshot: CommitNumber {
+      if snapshot <= old @log.last_commit {
+        @index.find(name, snapshot) == (old @index).find(name, snapshot)
+      }
+    }
+  }
+
   ended = @end(transaction)
   if ended.first_conflict(@index) is some(name) { return :conflict(name) }
   if ended.changes.is_empty() { return :committed }
@@ -99,6 +126,14 @@ pub fn Store.commit(edit self, transaction: Str) -> Outcome {
 }
 
 fn Transaction.first_conflict(self, index: Index) -> Text? {
+  claim (result is none) == every name, _ in @changes {
+    every version in index.history(name) { version.commit <= @snapshot }
+  }
+
+  claim if result is some(name) {
+    @changes.has(name) and index.has_changed_since(name, @snapshot)
+  }
+
   for name, _ in @changes {
     if index.has_changed_since(name, @snapshot) { return name }
   }
