@@ -44,12 +44,29 @@ pub fn Store.open(folder: Path) -> Store {
 }
 
 pub fn Store.begin(edit self, transaction: Str) {
+  claim fails == (old @transactions).has(transaction)
+  claim if succeeds {
+    @transactions.get(transaction) is some(work)
+      and work.snapshot == @log.last_commit
+      and work.changes.is_empty()
+  }
+
   if @transactions.has(transaction) { fail Misuse.already_open(transaction) }
   @transactions[transaction] = Transaction { snapshot: @log.last_commit }
 }
 
 // Returns a report's text as the transaction sees it, or none if it sees no such report.
 pub fn Store.read(self, transaction: Str, name: Str) -> Text? {
+  claim if succeeds and @transactions.get(transaction) is some(work) {
+    if work.changes.get(name) is some(own_text) {
+      result == own_text
+    } else if @index.find(name, work.snapshot) is some(visible) {
+      any Log.read(_, version) returned record { version == visible and result == record.text }
+    } else {
+      result is none
+    }
+  }
+
   reader = @transactions.get(transaction) else fail Misuse.not_open(transaction)
   if reader.changes.get(name) is some(own_text) { return own_text }
   @log.read(try @index.find(name, reader.snapshot)).text
@@ -150,7 +167,7 @@ pub fn Store.open_transactions(self) -> List<Text> { @transactions.keys().sorted
 
 // Removes the versions that no open or future transaction could see, and returns their number.
 pub fn Store.vacuum(edit self) -> Int {
-  kept = @index.pruned(Snapshots.of(@transactions.map((_, open) => open.snapshot)))
+  kept = @index_after_vacuum()
   removed = @index.version_count() - kept.version_count()
   if removed == 0 { return 0 }
 
@@ -158,6 +175,19 @@ pub fn Store.vacuum(edit self) -> Int {
   @log.rewrite(kept.chains, (name, version) => moved.add(name, version))
   @index = moved
   removed
+}
+
+fn Store.index_after_vacuum(self) -> Index {
+  // Each open transaction reads the same versions, and meets the same conflicts.
+  claim every _, work in @transactions {
+    every name: Text {
+      result.find(name, work.snapshot) == @index.find(name, work.snapshot)
+        and result.has_changed_since(name, work.snapshot)
+          == @index.has_changed_since(name, work.snapshot)
+    }
+  }
+
+  @index.pruned(Snapshots.of(@transactions.values().map(work => work.snapshot)))
 }
 
 // Returns the committed versions of a report that are still stored, oldest first.
