@@ -69,7 +69,6 @@ pub fn Chain.visible_at(self, snapshot: CommitNumber) -> Version? {
   }
 
   claim if (every version in @versions { version.commit > snapshot }) { result is none }
-
   claim result == seen(@versions, snapshot)
 
   included = @versions.partition_point(version => version.commit <= snapshot)

@@ -112,7 +112,7 @@ fn set_mark(file: io.File, end: Size) {
 // Reads the entries up to `end`, and returns the number of the last commit.
 fn replay(file: io.File, end: Size, found: fn(Str, Version) -> Bool) -> CommitNumber {
   var reader = file.reader(at: first_entry), offset: Size = first_entry
-  var seal: CommitNumber? = none
+  var newest: CommitNumber = 0, is_sealed = false
   while offset < end {
     damage = LogError.damaged(offset)
     _ = reader.fill(frame.header_size)
@@ -122,16 +122,20 @@ fn replay(file: io.File, end: Size, found: fn(Str, Version) -> Bool) -> CommitNu
     match decode(reader.buffered()[..size]) else fail damage {
       :version(record) => {
         if not found(record.name, record.version_at(Place { offset, size })) { fail damage }
-        seal = none
+        (newest, is_sealed) = (max(newest, record.commit), false)
       }
-      :seal(commit) => seal = commit
+      :seal(commit) => {
+        if commit < newest { fail damage }
+        (newest, is_sealed) = (commit, true)
+      }
     }
 
     reader.skip(size)
     offset += size
   }
 
-  seal else fail LogError.damaged(end)
+  if not is_sealed { fail LogError.damaged(end) }
+  newest
 }
 
 fn decode(framed: [u8]) -> Entry? { bytes.try_decode<Entry>(try frame.unwrap(framed)) }

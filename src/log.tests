@@ -98,6 +98,13 @@ test "versions that are out of order are damage" {
   expect Log.open("club", (_, _) => false) fails LogError.damaged(_)
 }
 
+test "a seal that's older than a version before it is damage" {
+  var log = open_log()
+  _ = log.add_version(Record { name: "okafor", commit: 2, text: "quick" })
+  log.seal(1)
+  expect saved_records() fails LogError.damaged(_)
+}
+
 test "damage that comes after opening is reported by the read" {
   var log = open_log()
   version = log.commit(one_change("okafor", "quick"))["okafor"]
