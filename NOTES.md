@@ -18,3 +18,19 @@
    recovery.
 5. Work that wasn't committed leaves no trace, and no commit is ever saved in part.
 6. A damaged file is reported. It's never passed off as a report, or as an older state of the store.
+
+## Other rules
+- Reads never conflict, so two transactions that each read what the other writes may both commit.
+- A conflict is found at the commit, and ends the transaction. It names the first contested report
+  that the loser changed.
+- Only commits that change something get a number, and vacuum never frees one for reuse.
+- A transaction's name can be used again once it has ended. Names are compared byte for byte.
+- A report's text is one line of UTF-8, can't be empty, and loses the whitespace at its ends.
+- Vacuum keeps a deletion while it hides an older text that's kept, or while it's the report's newest
+  version and a transaction that began before it is open.
+- Vacuum runs only when a script asks. It needs room for a copy of what it keeps, and rewrites
+  nothing if there's nothing to remove.
+- A write that fails ends the run. If it was a commit's, that commit is there on reopening whole or
+  not at all.
+- Opening a store writes to it, even for a script that only reads.
+- A damaged store isn't opened or changed. Only a damaged mark is repaired, since a crash can tear it.
