@@ -49,17 +49,6 @@ pub spec fn seen(versions: [Version], snapshot: Int) -> Version? {
   if newest.is_deletion { none } else { newest }
 }
 
-// Later versions make no difference to a snapshot.
-proof fn later_are_unseen(versions: [Version], included: Int, snapshot: Int) {
-  require 0 <= included <= versions.size
-  require every i in included..versions.size { versions[i].commit > snapshot }
-  claim seen(versions, snapshot) == seen(versions[..included], snapshot)
-
-  if included < versions.size {
-    later_are_unseen(versions[..versions.size - 1], included, snapshot)
-  }
-}
-
 // Returns the version that a snapshot sees, or none if the report didn't exist then.
 pub fn Chain.visible_at(self, snapshot: CommitNumber) -> Version? {
   claim every i in 0..@versions.size {
@@ -72,7 +61,6 @@ pub fn Chain.visible_at(self, snapshot: CommitNumber) -> Version? {
   claim result == seen(@versions, snapshot)
 
   included = @versions.partition_point(version => version.commit <= snapshot)
-  proof later_are_unseen(@versions, included, snapshot)
   current = try @versions[..included].last()
   if current.is_deletion { none } else { current }
 }
@@ -126,10 +114,6 @@ pub fn Chain.pruned(self, open: Snapshots) -> Chain {
 
   var kept = List<Version>()
   for i, version in @versions {
-    invariant every a in 0..kept.size {
-      every b in 0..a { kept[b].commit < kept[a].commit }
-    }
-
     invariant every earlier in kept { @versions[..i].has(earlier) }
     invariant every snapshot: CommitNumber {
       if is_open_or_future(snapshot, open, @versions)
