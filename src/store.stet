@@ -92,6 +92,18 @@ pub fn Store.write(edit self, transaction: Str, name: Str, text: Str) {
 pub fn Store.delete(edit self, transaction: Str, name: Str) { @change(transaction, name, none) }
 
 fn Store.change(edit self, transaction: Str, name: Str, take text: Text?) {
+  claim if succeeds and (old @transactions).get(transaction) is some(earlier) {
+    @transactions.get(transaction) is some(work)
+      and work.snapshot == earlier.snapshot
+      and work.changes.get(name) == some(old text)
+  }
+
+  // Nobody else can see the change.
+  claim identical(@index, old @index)
+  claim every other: Text {
+    other == transaction or identical(@transactions.get(other), (old @transactions).get(other))
+  }
+
   edit writer = @transactions.get(transaction) else fail Misuse.not_open(transaction)
   writer.changes[name] = text
 }
