@@ -15,8 +15,7 @@ const signature = "scout reports 1\n"
 const mark_size = frame.header_size + 8
 const first_entry = signature.size + mark_size
 
-// Frames are gathered until there are this many bytes, and then written together.
-const buffer_size = 1 << 20
+pub const default_buffer_size = 1 << 20
 
 // A version as it's saved. A deletion has no text.
 pub data Record { name: Text, commit: CommitNumber, text: Text? }
@@ -41,6 +40,8 @@ pub LogError is Shown {
 pub type Log {
   folder: Path,
   file: io.File,
+  // Frames are gathered until there are this many bytes, and then written together.
+  buffer_size: Size,
   pub readonly last_commit: CommitNumber = 0,
   written_size: Size = first_entry,  // where `unwritten` goes in the file
   unwritten: List<u8> = [],
@@ -55,9 +56,9 @@ fn draft_path(folder: Path) -> Path { "{folder}/reports.draft" }
 
 // Opens the log in a folder, and creates it if there's none. Passes each committed version to
 // `found`, oldest first, which returns false if it's out of order. A damaged log is left as it is.
-pub fn Log.open(folder: Path, found: fn(Str, Version) -> Bool) -> Log {
+pub fn Log.open(folder: Path, buffer_size: Size, found: fn(Str, Version) -> Bool) -> Log {
   io.remove(draft_path(folder), durable: false)
-  if not io.exists(log_path(folder)) { Log.draft(folder).publish(0) }
+  if not io.exists(log_path(folder)) { Log.draft(folder, buffer_size).publish(0) }
 
   // This also syncs the file's name, in case the run that renamed it was killed before it could.
   file = io.open_to_write(log_path(folder))
@@ -67,13 +68,13 @@ pub fn Log.open(folder: Path, found: fn(Str, Version) -> Bool) -> Log {
   // The mark that was read may not have reached the disk, so it's written again.
   file.resize(end)
   set_mark(file, end)
-  Log { folder, file, last_commit, written_size: end }
+  Log { folder, file, buffer_size, last_commit, written_size: end }
 }
 
-fn Log.draft(folder: Path) -> Log {
+fn Log.draft(folder: Path, buffer_size: Size) -> Log {
   file = io.create_new(draft_path(folder), replacing: log_path(folder))
   file.write_at(0, signature)
-  Log { folder, file }
+  Log { folder, file, buffer_size }
 }
 
 // Puts a draft in the log's place, in one step.
@@ -160,6 +161,10 @@ pub fn Log.commit(edit self, changes: Map<Text, Text?>) -> Map<Text, Version> {
     every _, version in result { version.commit == @last_commit }
   }
 
+  // However large the commit is, the mark moves only once, and only after the seal was added.
+  claim set_mark.calls.size <= 1
+  claim before set_mark(_, _) { last Log.add(_, entry) returned _ and entry is :seal(_) }
+
   // Every write is synced before it returns.
   claim if succeeds { set_mark returned _ }
   claim if succeeds {
@@ -191,11 +196,11 @@ pub fn Log.rewrite(edit self, kept: Map<Text, Chain>, found: fn(Str, Version) ->
     fail e
   }
 
-  self = Log.open(@folder, found)
+  self = Log.open(@folder, @buffer_size, found)
 }
 
 fn Log.save_copy(self, kept: Map<Text, Chain>) {
-  var draft = Log.draft(@folder)
+  var draft = Log.draft(@folder, @buffer_size)
   for _, chain in kept {
     for version in chain.versions { _ = draft.add_version(@read(version)) }
   }
@@ -211,7 +216,7 @@ fn Log.add(edit self, entry: Entry) -> Place {
   framed = frame.wrap(bytes.encode(entry))
   place = Place { offset: @written_size + @unwritten.size, size: framed.size }
   @unwritten.extend(framed)
-  if @unwritten.size >= buffer_size { @flush() }
+  if @unwritten.size >= @buffer_size { @flush() }
   place
 }
 

@@ -6,13 +6,13 @@ const path = "club/reports.log"
 
 fn open_log() -> Log {
   io.make_folders("club")
-  Log.open("club", (_, _) => true)
+  Log.open("club", default_buffer_size, (_, _) => true)
 }
 
 // Reopens the log, and returns all that's in it.
 fn saved_records() -> List<Record> {
   var versions = List<Version>()
-  log = Log.open("club", (_, version) => {
+  log = Log.open("club", default_buffer_size, (_, version) => {
     versions.push(version)
     true
   })
@@ -95,7 +95,7 @@ test "part of a commit isn't accepted, even if the mark is lost too" {
 
 test "versions that are out of order are damage" {
   _ = commit_twice()
-  expect Log.open("club", (_, _) => false) fails LogError.damaged(_)
+  expect Log.open("club", default_buffer_size, (_, _) => false) fails LogError.damaged(_)
 }
 
 test "a seal that's older than a version before it is damage" {

@@ -5,7 +5,7 @@
 import io
 import ./chain { CommitNumber, Snapshots, Version }
 import ./index { Index }
-import ./log { Log }
+import ./log { Log, default_buffer_size }
 
 // `changes` has each report's latest text, or none if it was deleted.
 type Transaction { snapshot: CommitNumber, changes: Map<Text, Text?> = Map() }
@@ -34,12 +34,13 @@ pub program_only type Store {
   lock: io.Lock,
 }
 
-// Opens the store in a folder, creating or recovering it as needed.
-pub fn Store.open(folder: Path) -> Store {
+// Opens the store in a folder, creating or recovering it as needed. A commit that's larger than
+// `buffer_size` takes several writes.
+pub fn Store.open(folder: Path, buffer_size: Size = default_buffer_size) -> Store {
   io.make_folders(folder)
   lock = io.lock("{folder}/", wait: 0s) catch io.Error { reason: :busy, .. } { fail InUse {} }
   var index = Index.new()
-  log = Log.open(folder, (name, version) => index.add(name, version))
+  log = Log.open(folder, buffer_size, (name, version) => index.add(name, version))
   Store { log, index, lock }
 }
 
