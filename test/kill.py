@@ -8,20 +8,29 @@ import time
 PROGRAM = os.environ["PROGRAM"]
 PROSPECTS = ["ito", "okafor", "silva"]
 KILLS = 100
+BUFFER_SIZE = 1 << 20
+LARGE_COMMIT_KILLS = 5
 
 
-def text_of(revision):
-    return f"{revision} " + "x" * 3000
+def reports_of(revision):
+    """Each revision deletes another of the reports, and writes the rest."""
+    deleted = PROSPECTS[revision % len(PROSPECTS)]
+    return {name: f"{revision} {name} " + "x" * 3000 for name in PROSPECTS if name != deleted}
 
 
 def write_script(first_revision):
     with open("script", "w") as script:
         script.write("begin bo\nwrite bo uncommitted Never saved\n")
         for revision in range(first_revision, first_revision + 200):
+            script.write("begin dee\nwrite dee lost Never saved\nwrite dee okafor Never saved\n")
             script.write("begin ann\n")
-            for prospect in PROSPECTS:
-                script.write(f"write ann {prospect} {text_of(revision)}\n")
-            script.write("commit ann\n")
+            reports = reports_of(revision)
+            for name in PROSPECTS:
+                if name in reports:
+                    script.write(f"write ann {name} {reports[name]}\n")
+                else:
+                    script.write(f"delete ann {name}\n")
+            script.write("commit ann\ncommit dee\n")
             if revision % 3 == 0:
                 script.write("vacuum\n")
 
@@ -34,30 +43,72 @@ def run_and_kill(answers_first):
         run.kill()
         answers += run.stdout.readlines()
     assert run.returncode in (0, -9), run.returncode
+    assert "dee committed\n" not in answers
     return answers.count("ann committed\n")
+
+
+def answers_to(store, script):
+    return subprocess.check_output([PROGRAM, store], input=script, text=True).splitlines()
 
 
 def saved_revision():
     """Returns the revision that the store holds, which has to be whole."""
     script = "begin cy\nlist cy\n" + "".join(f"read cy {name}\n" for name in PROSPECTS)
-    lines = subprocess.check_output([PROGRAM, "club"], input=script, text=True).splitlines()
+    lines = answers_to("club", script)
     assert os.listdir("club") == ["reports.log"]
     if lines[1] == "cy sees no reports":
         return 0
-    assert lines[1] == "cy sees: " + " ".join(PROSPECTS), lines[1]
-    revision = int(lines[2].split()[3])
-    assert lines[2:5] == [f"cy read {name}: {text_of(revision)}" for name in PROSPECTS]
+    reads = [line for line in lines if line.startswith("cy read ")]
+    revision = int(reads[0].split()[3])
+    reports = reports_of(revision)
+    assert lines[1] == "cy sees: " + " ".join(reports), lines[1]
+    assert reads == [f"cy read {name}: {text}" for name, text in reports.items()]
     return revision
 
 
-revision = 0
-for _ in range(KILLS):
-    write_script(revision + 1)
-    acknowledged = revision + run_and_kill(random.randrange(40))
-    with open("script", "w") as script:
-        script.write("vacuum\n")
-    run_and_kill(0)  # This one is aimed at the recovery.
-    revision = saved_revision()
-    assert acknowledged <= revision <= acknowledged + 1, (acknowledged, revision)
+def kill_small_commits():
+    revision = 0
+    for _ in range(KILLS):
+        write_script(revision + 1)
+        acknowledged = revision + run_and_kill(random.randrange(70))
+        with open("script", "w") as script:
+            script.write("vacuum\n")
+        run_and_kill(0)  # This one is aimed at the recovery.
+        revision = saved_revision()
+        assert acknowledged <= revision <= acknowledged + 1, (acknowledged, revision)
 
-print(f"{revision} commits survived {2 * KILLS} kills")
+    print(f"{revision} commits survived {2 * KILLS} kills")
+
+
+def kill_large_commits():
+    """Kills a 60 MB commit once some of its buffers have reached the file."""
+    names = [f"p{i:03}" for i in range(600)]
+    with open("script", "w") as script:
+        script.write("begin ann\ndelete ann okafor\n")
+        script.writelines(f"write ann {name} {'x' * 100_000}\n" for name in names)
+        script.write("commit ann\n")
+
+    undone = 0
+    for _ in range(LARGE_COMMIT_KILLS):
+        answers_to("large", "begin bo\nwrite bo okafor Quick\ncommit bo\n")
+        size_at_kill = random.randrange(2, 30) * BUFFER_SIZE
+        with open("answers", "w") as answers:
+            with subprocess.Popen([PROGRAM, "large", "script"], stdout=answers) as run:
+                while run.poll() is None and os.path.getsize("large/reports.log") < size_at_kill:
+                    pass
+                run.kill()
+        assert run.returncode in (0, -9), run.returncode
+
+        listed = answers_to("large", "begin cy\nlist cy\n")[1]
+        with open("answers") as answers:
+            if listed == "cy sees: okafor" and "ann committed\n" not in answers:
+                undone += 1
+            else:
+                assert listed == "cy sees: " + " ".join(names), listed[:200]
+        os.remove("large/reports.log")
+
+    print(f"{undone} of {LARGE_COMMIT_KILLS} large commits were cut off, and left no trace")
+
+
+kill_small_commits()
+kill_large_commits()
