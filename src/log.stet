@@ -54,16 +54,31 @@ fn log_path(folder: Path) -> Path { "{folder}/reports.log" }
 // A new log is written here, and takes the log's name once it's whole.
 fn draft_path(folder: Path) -> Path { "{folder}/reports.draft" }
 
+fn remove_draft(folder: Path) { io.remove(draft_path(folder), durable: false) }
+
+spec fn may_change() -> Bool { io.exists returned false or replay returned _ }
+
 // Opens the log in a folder, and creates it if there's none. Passes each committed version to
-// `found`, oldest first, which returns false if it's out of order. A damaged log is left as it is.
+// `found`, oldest first, which returns false if it's out of order. A damaged log is left as it is,
+// and so is its draft, which may have the only good copy of a report.
 pub fn Log.open(folder: Path, buffer_size: Size, found: fn(Str, Version) -> Bool) -> Log {
-  io.remove(draft_path(folder), durable: false)
-  if not io.exists(log_path(folder)) { Log.draft(folder, buffer_size).publish(0) }
+  // If there's a log, nothing is changed until all of it has been checked.
+  claim before io.remove(_, _) { may_change() }
+  claim before io.rename(_, _, _) { may_change() }
+  claim before io.create_new(_, _) { may_change() }
+  claim before io.File.resize(_, _) { may_change() }
+  claim before io.File.write_at(_, _, _) { may_change() }
+
+  if not io.exists(log_path(folder)) {
+    remove_draft(folder)
+    Log.draft(folder, buffer_size).publish(0)
+  }
 
   // This also syncs the file's name, in case the run that renamed it was killed before it could.
   file = io.open_to_write(log_path(folder))
   end = committed_end(file)
   last_commit = replay(file, end, found)
+  remove_draft(folder)
 
   // The mark that was read may not have reached the disk, so it's written again.
   file.resize(end)
@@ -192,7 +207,7 @@ pub fn Log.rewrite(edit self, kept: Map<Text, Chain>, found: fn(Str, Version) ->
 
   @save_copy(kept) catch e {
     // The draft may be what filled the disk. If it can't be removed now, the next `open` does that.
-    io.remove(draft_path(@folder), durable: false) catch _ {}
+    remove_draft(@folder) catch _ {}
     fail e
   }
 

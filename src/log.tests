@@ -93,6 +93,23 @@ test "part of a commit isn't accepted, even if the mark is lost too" {
   expect saved_records() fails LogError.damaged(_)
 }
 
+test "a draft is left beside a damaged log, and removed beside a sound one" {
+  _ = commit_twice()
+  Fs.write_file("club/reports.draft", "what a vacuum had copied")
+  intact = copy Fs.files[path]
+  var damaged = copy intact
+  damaged[each(0, first_entry)] ^= 1
+  Fs.write_file(path, damaged)
+
+  files = copy Fs.files
+  expect open_log() fails LogError(_)
+  expect Fs.files == files
+
+  Fs.write_file(path, intact)
+  _ = open_log()
+  expect io.list_names("club") == ["reports.log"]
+}
+
 test "versions that are out of order are damage" {
   _ = commit_twice()
   expect Log.open("club", default_buffer_size, (_, _) => false) fails LogError.damaged(_)
