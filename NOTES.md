@@ -7,6 +7,9 @@
 - **Is a commit that was cut off before its acknowledgment saved?** No store can tell whether its
   answer got out, so such a commit is there on reopening either whole or not at all.
 - **Does "killed" include a power cut?** It's taken to, so a commit waits for the disk.
+- **Should a log with a bad mark and no copy of it open?** It doesn't, since it may have lost commits
+  (rule 6). Builds from before the mark had a copy leave just such a log if a power cut tears the
+  mark. Open it once with the old build, which repairs it. Their other logs open as they are.
 
 ## Rules that must always hold
 1. My transaction sees the store as it stood when I began, plus my own changes, and nothing else.
@@ -34,3 +37,4 @@
   not at all.
 - Opening a store writes to it, even for a script that only reads.
 - A damaged store isn't opened or changed. Only a damaged mark is repaired, since a crash can tear it.
+  The log has the mark at both ends, and either one is repaired only if the other is sound.

@@ -1,6 +1,7 @@
 // Stops a fixed piece of work at each of its changes to the disk, and checks what reopening finds.
 import io
 import system { FakeDisk }
+import ./frame
 import ./log { default_buffer_size }
 import ./store { Store }
 
@@ -12,9 +13,15 @@ const prospects: List<Text> = ["ito", "okafor", "silva"]
 // With these buffers, a commit takes one write, two, or one for each of its entries.
 const buffer_sizes: List<Size> = [default_buffer_size, 4000, 1]
 
-// Enough to reach every change that the work makes, and that a recovery does. A test checks both.
+// Enough to reach every change of the work, of one commit and of a recovery. Tests check each.
 const work_changes = 70
-const recovery_changes = 16
+const commit_changes = 4
+const recovery_changes = 16  // including one that has to create the store
+const repair_changes = 10
+
+// With most seeds, a power cut keeps or loses a write as small as the mark whole. A test checks
+// that this one garbles it.
+const tearing_seed = 15
 
 // Each round deletes another of the reports, and writes the rest. Its commit spans several disk
 // blocks, so that a power cut can tear it.
@@ -109,6 +116,31 @@ test "the other tests stop the work and the recovery at every change" {
   expect Disk.changes_tried - before <= work_changes
 }
 
+test "they also reach every change of one commit, and of the recovery from a torn one" {
+  {
+    var store = Store.open("club")
+    before = Disk.changes_tried
+    commit_round(edit store, 1)
+    expect Disk.changes_tried - before <= commit_changes
+  }
+
+  io.open_to_write("club/reports.log").add("part of a commit")
+  before_recovery = Disk.changes_tried
+  expect recovered_round() == 1
+  expect Disk.changes_tried - before_recovery <= repair_changes
+}
+
+test "a power cut can tear the mark, and the commit that moved it is then kept" {
+  Disk.garbles_torn_writes = true
+  var store = Store.open("club")
+  Disk.power_loss_after = commit_changes - 1
+  expect commit_round(edit store, 1) fails io.Error(_)
+  Disk.restart(tearing_seed)
+
+  expect frame.unwrap(Fs.files["club/reports.log"][16..36]) is none
+  expect recovered_round() == 1
+}
+
 test "a smaller buffer splits the commits into more writes" {
   write_counts = buffer_sizes.map(buffer_size => {
     io.remove_tree("club")
@@ -124,21 +156,48 @@ test "a power cut loses no acknowledged commit" {
   Disk.garbles_torn_writes = true
   Disk.power_loss_after = each(0..=work_changes)
   acknowledged = work(each(buffer_sizes))
-  Disk.restart(each(0..6))
+  Disk.restart(each(0, 1, 2, 3, 4, 5, tearing_seed))
   expect_recovery(acknowledged)
 }
 
 test "nor does a second one during recovery" {
+  set_time_limit(120s)
   Disk.garbles_torn_writes = true
   Disk.power_loss_after = each(0..=work_changes)
   acknowledged = work(each(buffer_sizes))
-  seed = each(1..3)
+  (seed, next_seed) = each((1, 3), (2, 4), (tearing_seed, tearing_seed))
   Disk.restart(seed)
 
   Disk.power_loss_after = each(0..=recovery_changes)
   _ = Store.open("club") catch io.Error(_) {}
-  Disk.restart(seed + 2)
+  Disk.restart(next_seed)
   expect_recovery(acknowledged)
+}
+
+// Whichever of the mark and its copy the first fault tears, a repair that failed reads back as if
+// it had worked. The next recovery mustn't then put the other one at risk.
+test "nor does a power cut during recovery, after an earlier recovery has failed" {
+  Disk.garbles_torn_writes = true
+  var acknowledged = 1
+  {
+    var store = Store.open("club")
+    commit_round(edit store, 1)
+    Disk.power_loss_after = each(0..=commit_changes)
+    commit_round(edit store, 2)
+    acknowledged = 2
+  } catch io.Error(_) {}
+
+  Disk.restart(each(2, tearing_seed))
+
+  Disk.failing_changes = [each(0..=repair_changes)]
+  _ = Store.open("club") catch io.Error(_) {}
+  Disk.failing_changes = []
+  Disk.lose_added_bytes()
+
+  Disk.power_loss_after = each(0..=repair_changes)
+  _ = Store.open("club") catch io.Error(_) {}
+  Disk.restart(each(2, tearing_seed))
+  expect acknowledged <= recovered_round() <= acknowledged + 1
 }
 
 // What a failed sync didn't save still reads back, so a recovery that trusted it would lose it

@@ -1,11 +1,15 @@
 // The file that holds every version:
 //
-//   signature | mark | version … seal | version … seal | …
+//   signature | mark | version … seal | version … seal | … | copy of the mark
 //
 // All but the signature are frames. A commit adds its versions and a seal, and syncs them. Only
 // then does it move the mark, which says where the committed bytes end. So whatever is past the
 // mark was never acknowledged and can be cut off, while a bad frame before it is damage and not a
 // crash.
+//
+// A crash can tear the mark as it moves, so a commit writes the new mark after its seal as well.
+// The next commit overwrites that copy. So a log that has lost its last commits doesn't end with
+// one, and can't be mistaken for an older log whose mark was torn.
 import bytes { Bytes }
 import io
 import ./chain { Chain, CommitNumber, Place, Version }
@@ -78,10 +82,12 @@ pub fn Log.open(folder: Path, buffer_size: Size, found: fn(Str, Version) -> Bool
   file = io.open_to_write(log_path(folder))
   end = committed_end(file)
   last_commit = replay(file, end, found)
-  remove_draft(folder)
 
-  // The mark that was read may not have reached the disk, so it's written again.
-  file.resize(end)
+  remove_draft(folder)
+  if not ends_with_mark(file, end) { restore_copy_of_mark(file, end) }
+
+  // The size and the mark that were read may not have reached the disk, so they're written again.
+  file.resize(end + mark_size)
   set_mark(file, end)
   Log { folder, file, buffer_size, last_commit, written_size: end }
 }
@@ -105,14 +111,39 @@ fn committed_end(file: io.File) -> Size {
   mark = file.read_exact(signature.size, mark_size) else fail LogError.damaged(signature.size)
   size = file.size()
 
-  // A crash can tear the mark only while it moves, and by then the whole file is synced commits.
-  payload = frame.unwrap(mark) else return size
+  // A crash can tear the mark only while it moves, and by then its copy has been synced.
+  payload = frame.unwrap(mark) else {
+    if not ends_with_mark(file, size - mark_size) { fail LogError.damaged(signature.size) }
+    return size - mark_size
+  }
+
   end = payload.le64(0) else panic("a mark's payload has eight bytes")
   if end > u64(size) { fail LogError.damaged(size) }
   Size(end)
 }
 
-// Makes the bytes before `end` durable, and then commits them.
+fn mark_for(end: Size) -> List<u8> { frame.wrap(u64(end).le_bytes()) }
+
+// Returns true if all that follows `end` is a copy of the mark for it.
+fn ends_with_mark(file: io.File, end: Size) -> Bool {
+  file.size() == end + mark_size and file.read_exact(end, mark_size) == mark_for(end)
+}
+
+// Cuts off what follows `end`, and puts a copy of the mark there. It leaves a spare byte for the
+// caller to cut off. If the sync fails, the copy still reads back, and without that byte the next
+// recovery would trust it.
+fn restore_copy_of_mark(file: io.File, end: Size) {
+  claim if succeeds {
+    after io.File.write_at(_, _, _) returned _ { io.File.sync returned _ }
+  }
+
+  file.resize(end)  // A new block whose sync has failed can stay lost until it's cut off.
+  file.resize(end + mark_size + 1)
+  file.write_at(end, mark_for(end))
+  file.sync()
+}
+
+// Makes the file durable, and then commits the bytes before `end`.
 fn set_mark(file: io.File, end: Size) {
   claim before io.File.write_at(_, _, _) { io.File.sync returned _ }
   claim if succeeds { io.File.write_at returned _ }
@@ -121,7 +152,7 @@ fn set_mark(file: io.File, end: Size) {
   }
 
   file.sync()
-  file.write_at(signature.size, frame.wrap(u64(end).le_bytes()))
+  file.write_at(signature.size, mark_for(end))
   file.sync()
 }
 
@@ -243,7 +274,10 @@ fn Log.flush(edit self) {
 
 fn Log.seal(edit self, commit: CommitNumber) {
   _ = @add(:seal(commit))
+  end: Size = @written_size + @unwritten.size
+  @unwritten.extend(mark_for(end))
   @flush()
-  set_mark(@file, @written_size)
+  set_mark(@file, end)
+  @written_size = end  // The next commit overwrites the mark's copy.
   @last_commit = commit
 }

@@ -22,7 +22,7 @@ fn saved_records() -> List<Record> {
 
 fn one_change(name: Str, text: Text?) -> Map<Text, Text?> { Map.of_pairs([(copy name, text)]) }
 
-// Returns the file's size after the first of the two commits.
+// Returns where the first of the two commits ends.
 fn commit_twice() -> Size {
   var log = open_log()
   _ = log.commit(one_change("okafor", "quick"))
@@ -48,10 +48,10 @@ test "recovery cuts off what's past the mark, even a whole commit" {
   first_end = commit_twice()
   set_mark(io.open_to_write(path), first_end)
   expect saved_records() == both_commits[..1]
-  expect Fs.files[path].size == first_end
+  expect Fs.files[path][first_end..] == mark_for(first_end)
 }
 
-test "damage to any byte is reported, apart from the mark's, which is repaired" {
+test "damage to any byte is reported, apart from the mark's or its copy's, which is repaired" {
   _ = commit_twice()
   intact = copy Fs.files[path]
   for offset in 0..intact.size {
@@ -59,7 +59,7 @@ test "damage to any byte is reported, apart from the mark's, which is repaired" 
     damaged[offset] ^= 0x10
     Fs.write_file(path, damaged)
 
-    if signature.size <= offset < first_entry {
+    if signature.size <= offset < first_entry or offset >= intact.size - mark_size {
       expect saved_records() == both_commits
       expect Fs.files[path] == intact
       continue
@@ -78,16 +78,38 @@ test "damage to any byte is reported, apart from the mark's, which is repaired" 
 test "a log that has lost its end is reported, even if the cut is between commits" {
   _ = commit_twice()
   intact = copy Fs.files[path]
-  for size in signature.size..intact.size {
+  for size in signature.size..intact.size - mark_size {
     Fs.write_file(path, intact[..size])
     expect saved_records() fails LogError.damaged(_)
+  }
+}
+
+// A log from before the mark had a copy looks just like one that has lost all of it.
+test "a log that has lost only the copy of its mark gets it back" {
+  _ = commit_twice()
+  intact = copy Fs.files[path]
+  Fs.write_file(path, intact[..intact.size - each(1..=mark_size)])
+  expect saved_records() == both_commits
+  expect Fs.files[path] == intact
+}
+
+test "a log that has lost its end is reported, even if its mark is damaged too" {
+  _ = commit_twice()
+  var intact_but_for_mark = copy Fs.files[path]
+  intact_but_for_mark[each(signature.size, first_entry - 1)] ^= 1
+  for size in first_entry..intact_but_for_mark.size {
+    damaged = intact_but_for_mark[..size]
+    Fs.write_file(path, damaged)
+    expect saved_records() fails LogError.damaged(_)
+    expect Fs.files[path] == damaged
   }
 }
 
 test "part of a commit isn't accepted, even if the mark is lost too" {
   _ = commit_twice()
   var damaged = copy Fs.files[path]
-  damaged.truncate(damaged.size - frame.wrap(bytes.encode(Entry.seal(2))).size)
+  damaged.truncate(damaged.size - mark_size - frame.wrap(bytes.encode(Entry.seal(2))).size)
+  if each(false, true) { damaged.extend(mark_for(damaged.size)) }
   damaged[signature.size] ^= 1
   Fs.write_file(path, damaged)
   expect saved_records() fails LogError.damaged(_)
