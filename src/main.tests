@@ -1,7 +1,7 @@
 // These tests run the real main on a simulated machine.
 import server/scenarios {
-  CommandResult, becomes_true, check_all_or_nothing, check_concurrent, power_loss, read_file,
-  run_command, start_command, write_file,
+  CommandResult, becomes_true, check_all_or_nothing, check_concurrent, main_host, power_loss,
+  read_file, run_command, start_command, write_file,
 }
 
 fn with_tool(scene: fn()) { scenarios.run(main, autostart: false, scene) }
@@ -93,6 +93,16 @@ test "a file that can't be used stops the run with 2, and is left alone" with sc
     expect run_script([])
       == CommandResult { exit_code: 2, stderr: "scout: reports.log isn't a store of reports\n" }
     expect read_file("club/reports.log") == "Somebody's notes on the match"
+  })
+}
+
+test "a write that fails ends the run with 2, and its commit isn't acknowledged" with scenarios {
+  with_tool(() => {
+    main_host().edit_disk((edit disk) => disk.max_file_size = 1000)
+    run = run_script(["begin ann", "write ann okafor {"x".repeat(1000)}", "commit ann", "begin bo"])
+    expect run.exit_code == 2 and run.stdout == "ann began\nann wrote okafor\n"
+    expect run.stderr.contains("too large")
+    expect run_script(["begin bo", "list bo"]).stdout.contains("bo sees no reports")
   })
 }
 

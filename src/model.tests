@@ -30,7 +30,7 @@ fn Action.scout(self) -> Scout? {
 type Work {
   snapshot: Map<Prospect, Text>,
   view: Map<Prospect, Text>,
-  changed: Set<Prospect> = Set(),
+  changed: List<Prospect> = [],
   changed_by_others: Set<Prospect> = Set(),
 }
 
@@ -38,7 +38,7 @@ type Model { saved: Map<Prospect, Text> = Map(), open: Map<Scout, Work> = Map() 
 
 fn Model.change(edit self, scout: Scout, prospect: Prospect, text: Text?) {
   edit work = @open[scout]
-  work.changed.add(prospect)
+  work.changed.push(prospect)
   set(edit work.view, prospect, text)
 }
 
@@ -50,13 +50,13 @@ fn set(edit reports: Map<Prospect, Text>, prospect: Prospect, text: Text?) {
   }
 }
 
-// Returns the reports that stand in the commit's way.
-fn Model.commit(edit self, scout: Scout) -> Set<Prospect> {
+// Returns the reports that stand in the commit's way, in the order that the scout changed them.
+fn Model.commit(edit self, scout: Scout) -> List<Prospect> {
   work = @open.swap_remove(scout) else panic("the scout has begun")
-  contested = work.changed.intersection(work.changed_by_others)
+  contested = work.changed.filter(prospect => work.changed_by_others.has(prospect))
   if contested.is_empty() {
     for prospect in work.changed { set(edit @saved, prospect, work.view.get(prospect)) }
-    for _, edit other in @open { other.changed_by_others.add_all(work.changed) }
+    for _, edit other in @open { other.changed_by_others.extend(work.changed) }
   }
 
   contested
@@ -74,6 +74,10 @@ fn expect_view(store: Store, transaction: Str, view: Map<Prospect, Text>) {
   }
 
   expect store.list(transaction) == view.map((prospect, _) => copy prospect.name).sorted()
+}
+
+fn version_count(store: Store) -> Int {
+  Prospect.all.sum(prospect => store.versions_of(prospect.name).size)
 }
 
 fn expect_agreement(actions: [Action]) {
@@ -99,7 +103,7 @@ fn expect_agreement(actions: [Action]) {
         contested = model.commit(scout)
         match store.commit(scout.name) {
           :committed => expect contested.is_empty()
-          :conflict(name) => expect contested.any(prospect => prospect.name == name)
+          :conflict(name) => expect contested.first()?.name == name
         }
       }
       :abandon(scout) => {
@@ -107,7 +111,10 @@ fn expect_agreement(actions: [Action]) {
         _ = model.open.swap_remove(scout)
       }
       :vacuum => {
-        _ = store.vacuum()
+        (versions_before, changes_before) = (version_count(store), Disk.changes_tried)
+        removed = store.vacuum()
+        expect removed == versions_before - version_count(store)
+        expect (removed == 0) == (Disk.changes_tried == changes_before)
         for prospect in Prospect.all {
           versions = store.versions_of(prospect.name)
           expect versions.count(version => not version.is_deletion) == model.text_count(prospect)

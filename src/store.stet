@@ -7,7 +7,8 @@ import ./chain { CommitNumber, Snapshots, Version }
 import ./index { Index }
 import ./log { Log, default_buffer_size }
 
-// `changes` has each report's latest text, or none if it was deleted.
+// `changes` has each report's latest text, or none if it was deleted. They're in the order that the
+// reports were first changed.
 type Transaction { snapshot: CommitNumber, changes: Map<Text, Text?> = Map() }
 
 pub type Misuse = already_open(transaction: Text) | not_open(transaction: Text)
@@ -123,6 +124,13 @@ pub fn Store.commit(edit self, transaction: Str) -> Outcome {
       == any name, _ in work.changes { (old @index).has_changed_since(name, work.snapshot) }
   }
 
+  // It's told of the first such report that it changed.
+  claim if succeeds
+      and result is :conflict(name)
+      and (old @transactions).get(transaction) is some(work) {
+    is_first_contested(name, work, old @index)
+  }
+
   // The loser saves nothing.
   claim if succeeds and result is :conflict(_) {
     Log.commit never called and identical(@index, old @index)
@@ -155,14 +163,23 @@ pub fn Store.commit(edit self, transaction: Str) -> Outcome {
   :committed
 }
 
+spec fn is_first_contested(name: Str, work: Transaction, index: Index) -> Bool {
+  changes = work.changes.entry_list()
+  any i in 0..changes.size {
+    changes[i].key == name
+      and (any version in index.history(name) { version.commit > work.snapshot })
+      and every j in 0..i {
+        every version in index.history(changes[j].key) { version.commit <= work.snapshot }
+      }
+  }
+}
+
 fn Transaction.first_conflict(self, index: Index) -> Text? {
   claim (result is none) == every name, _ in @changes {
     every version in index.history(name) { version.commit <= @snapshot }
   }
 
-  claim if result is some(name) {
-    @changes.has(name) and index.has_changed_since(name, @snapshot)
-  }
+  claim if result is some(name) { is_first_contested(name, self, index) }
 
   for name, _ in @changes {
     if index.has_changed_since(name, @snapshot) { return name }
@@ -180,6 +197,8 @@ pub fn Store.open_transactions(self) -> List<Text> { @transactions.keys().sorted
 
 // Removes the versions that no open or future transaction could see, and returns their number.
 pub fn Store.vacuum(edit self) -> Int {
+  claim if succeeds and result == 0 { Log.rewrite never called }
+
   kept = @index_after_vacuum()
   removed = @index.version_count() - kept.version_count()
   if removed == 0 { return 0 }

@@ -52,6 +52,44 @@ test "the first to commit wins, and the other saves nothing" {
   expect store.read("cy", "silva") is none
 }
 
+test "a conflict names the first contested report that the loser changed" {
+  var store = store_with_two_scouts()
+  for name in ["uncontested", "okafor", "silva", "ito", "okafor"] {
+    store.write("bo", name, "late")
+  }
+
+  for name in ["ito", "silva", "okafor"] { store.write("ann", name, "early") }
+  expect store.commit("ann") == :committed
+  expect store.commit("bo") == :conflict("okafor")
+}
+
+test "only a commit that changes something gets a number" {
+  var store = store_with_two_scouts()
+  store.write("bo", "silva", "tall")
+  store.save("silva", none)
+  changes_before = Disk.changes_tried
+  expect store.commit("ann") == :committed
+  expect store.commit("bo") == :conflict("silva")
+  expect Disk.changes_tried == changes_before
+
+  store.save("okafor", "slow")
+  expect store.versions_of("okafor").map(version => version.commit) == [1, 3]
+}
+
+test "names that differ in case, or in how an accent is encoded, are different names" {
+  var store = Store.open("club")
+  names: List<Text> = ["Jose", "jose", "jose\u{301}", "jos\u{e9}"]
+  for name in names { store.begin(name) }
+  for name in names {
+    store.write(name, name, "on {name}")
+    expect store.commit(name) == :committed
+  }
+
+  store.begin("cy")
+  expect store.list("cy") == names
+  for name in names { expect store.read("cy", name) == "on {name}" }
+}
+
 test "changes to different reports don't conflict, whatever was read" {
   var store = store_with_two_scouts()
   expect store.read("bo", "okafor") == "quick"
@@ -112,6 +150,15 @@ test "an old reader keeps its view through many vacuums, and the file doesn't gr
   expect store.vacuum() == 0
   store.abandon("bo")
   expect store.vacuum() == 1
+}
+
+test "a vacuum with nothing to remove writes nothing, so it works on a full disk" {
+  var store = store_with_two_scouts()
+  store.save("okafor", "slow")
+  Fs.free_bytes = 0
+  changes_before = Disk.changes_tried
+  expect store.vacuum() == 0
+  expect Disk.changes_tried == changes_before
 }
 
 test "vacuum doesn't hide a conflict with a report that came and went" {
