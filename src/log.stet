@@ -192,10 +192,18 @@ fn Record.version_at(self, place: Place) -> Version {
 }
 
 // Reads a version from the file, and checks it again, since the disk may have decayed meanwhile.
-pub fn Log.read(self, version: Version) -> Record {
+// A sound frame in the wrong place is damage too.
+pub fn Log.read(self, name: Str, version: Version) -> Record {
+  claim if succeeds {
+    result.name == name
+      and result.commit == version.commit
+      and (result.text is none) == version.is_deletion
+  }
+
   damage = LogError.damaged(version.place.offset)
   framed = @file.read_exact(version.place.offset, version.place.size) else fail damage
   some(:version(record)) = decode(framed) else fail damage
+  if record.name != name or record.version_at(version.place) != version { fail damage }
   record
 }
 
@@ -247,8 +255,8 @@ pub fn Log.rewrite(edit self, kept: Map<Text, Chain>, found: fn(Str, Version) ->
 
 fn Log.save_copy(self, kept: Map<Text, Chain>) {
   var draft = Log.draft(@folder, @buffer_size)
-  for _, chain in kept {
-    for version in chain.versions { _ = draft.add_version(@read(version)) }
+  for name, chain in kept {
+    for version in chain.versions { _ = draft.add_version(@read(name, version)) }
   }
 
   draft.publish(@last_commit)

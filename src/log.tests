@@ -11,13 +11,13 @@ fn open_log() -> Log {
 
 // Reopens the log, and returns all that's in it.
 fn saved_records() -> List<Record> {
-  var versions = List<Version>()
-  log = Log.open("club", default_buffer_size, (_, version) => {
-    versions.push(version)
+  var versions = List<(Text, Version)>()
+  log = Log.open("club", default_buffer_size, (name, version) => {
+    versions.push((name, version))
     true
   })
 
-  versions.map(version => log.read(version))
+  versions.map(((name, version)) => log.read(name, version))
 }
 
 fn one_change(name: Str, text: Text?) -> Map<Text, Text?> { Map.of_pairs([(copy name, text)]) }
@@ -148,7 +148,18 @@ test "damage that comes after opening is reported by the read" {
   var log = open_log()
   version = log.commit(one_change("okafor", "quick"))["okafor"]
   io.open_to_write(path).write_at(version.place.offset + version.place.size - 1, "?")
-  expect log.read(version) fails LogError.damaged(_)
+  expect log.read("okafor", version) fails LogError.damaged(_)
+}
+
+test "so is a sound frame of another report or another commit, in a version's place" {
+  var log = open_log()
+  version = log.commit(one_change("okafor", "quick"))["okafor"]
+  (name, commit) = each(("okapor", 1), ("okafor", 2))
+  other = frame.wrap(bytes.encode(Entry.version(Record { name, commit, text: "quick" })))
+  expect other.size == version.place.size
+
+  io.open_to_write(path).write_at(version.place.offset, other)
+  expect log.read("okafor", version) fails LogError.damaged(_)
 }
 
 test "after a failed commit, nothing is written until the log is reopened" {

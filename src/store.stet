@@ -63,7 +63,9 @@ pub fn Store.read(self, transaction: Str, name: Str) -> Text? {
     if work.changes.get(name) is some(own_text) {
       result == own_text
     } else if @index.find(name, work.snapshot) is some(visible) {
-      any Log.read(_, version) returned record { version == visible and result == record.text }
+      any Log.read(_, report, version) returned record {
+        report == name and version == visible and result == record.text
+      }
     } else {
       result is none
     }
@@ -71,7 +73,7 @@ pub fn Store.read(self, transaction: Str, name: Str) -> Text? {
 
   reader = @transactions.get(transaction) else fail Misuse.not_open(transaction)
   if reader.changes.get(name) is some(own_text) { return own_text }
-  @log.read(try @index.find(name, reader.snapshot)).text
+  @log.read(name, try @index.find(name, reader.snapshot)).text
 }
 
 // Returns the names of the reports that the transaction sees, sorted.
