@@ -65,6 +65,32 @@ pub fn Chain.visible_at(self, snapshot: CommitNumber) -> Version? {
   if current.is_deletion { none } else { current }
 }
 
+// True if the versions differ only in their places.
+pub spec fn are_alike(versions: [Version], others: [Version]) -> Bool {
+  versions.size == others.size and every i in 0..versions.size {
+    versions[i].commit == others[i].commit and versions[i].is_deletion == others[i].is_deletion
+  }
+}
+
+pub proof fn alike_look_the_same(versions: [Version], others: [Version], snapshot: Int) {
+  about are_alike(versions, others), seen(versions, snapshot)
+
+  require are_alike(versions, others)
+
+  claim seen(versions, snapshot)?.commit == seen(others, snapshot)?.commit
+
+  if not versions.is_empty() {
+    alike_look_the_same(versions[..versions.size - 1], others[..others.size - 1], snapshot)
+  }
+}
+
+// Gives each version the place that `new_place` returns for it, oldest first.
+pub fn Chain.relocate<E>(edit self, new_place: fn(Version) -> Place fails E) {
+  claim are_alike(@versions, old @versions)
+
+  for edit version in @versions { version.place = new_place(version) }
+}
+
 // The snapshots of the open transactions, in ascending order.
 pub type Snapshots { pub readonly ascending: List<CommitNumber> }
   claim @ascending.is_sorted()

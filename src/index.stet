@@ -1,5 +1,7 @@
 // Every report's chain of versions. It's kept in memory, and rebuilt from the log on opening.
-import ./chain { Chain, CommitNumber, Snapshots, Version, is_open_or_future, seen }
+import ./chain {
+  Chain, CommitNumber, Place, Snapshots, Version, are_alike, is_open_or_future, seen,
+}
 
 pub type Index { pub readonly chains: Map<Text, Chain> = Map() }
 
@@ -79,6 +81,13 @@ pub fn Index.pruned(self, open: Snapshots) -> Index {
   }
 
   Index { chains }
+}
+
+// Gives each version the place that `new_place` returns for it and its report's name.
+pub fn Index.relocate<E>(edit self, new_place: fn(Str, Version) -> Place fails E) {
+  claim every name: Text { are_alike(@history(name), (old self).history(name)) }
+
+  for name, edit chain in @chains { chain.relocate(version => new_place(name, version)) }
 }
 
 // Returns a report's versions, oldest first.

@@ -12,8 +12,9 @@
 // one, and can't be mistaken for an older log whose mark was torn.
 import bytes { Bytes }
 import io
-import ./chain { Chain, CommitNumber, Place, Version }
+import ./chain { CommitNumber, Place, Version, are_alike }
 import ./frame
+import ./index { Index }
 
 const signature = "scout reports 1\n"
 const mark_size = frame.header_size + 8
@@ -75,7 +76,7 @@ pub fn Log.open(folder: Path, buffer_size: Size, found: fn(Str, Version) -> Bool
 
   if not io.exists(log_path(folder)) {
     remove_draft(folder)
-    Log.draft(folder, buffer_size).publish(0)
+    _ = Log.draft(folder, buffer_size).publish(0)
   }
 
   // This also syncs the file's name, in case the run that renamed it was killed before it could.
@@ -98,11 +99,12 @@ fn Log.draft(folder: Path, buffer_size: Size) -> Log {
   Log { folder, file, buffer_size }
 }
 
-// Puts a draft in the log's place, in one step.
-fn Log.publish(take self, last_commit: CommitNumber) {
+// Puts a draft in the log's place, in one step, and returns where its committed bytes end.
+fn Log.publish(take self, last_commit: CommitNumber) -> Size {
   @seal(last_commit)
   (take @file).close()
   io.rename(draft_path(@folder), log_path(@folder))
+  @written_size
 }
 
 // Returns where the committed bytes end.
@@ -237,28 +239,34 @@ pub fn Log.commit(edit self, changes: Map<Text, Text?>) -> Map<Text, Version> {
   versions
 }
 
-// Replaces the log with one that has only these versions, and passes them to `found` in their new
-// places, as `open` does. A crash leaves the old log or the new one. After a failure, the old
-// places can still be read.
-pub fn Log.rewrite(edit self, kept: Map<Text, Chain>, found: fn(Str, Version) -> Bool) {
+// Replaces the log with one that has only the versions in `kept`, and returns them in their new
+// places. A crash leaves the old log or the new one. After a failure, the old places can still be
+// read.
+pub fn Log.rewrite(edit self, take kept: Index) -> Index {
+  claim @last_commit == old @last_commit
+  claim if succeeds {
+    every name: Text { are_alike(result.history(name), (old kept).history(name)) }
+  }
+
   if @has_failed { fail LogError.needs_reopening }
   @has_failed = true
 
-  @save_copy(kept) catch e {
+  end = @save_copy(edit kept) catch e {
     // The draft may be what filled the disk. If it can't be removed now, the next `open` does that.
     remove_draft(@folder) catch _ {}
     fail e
   }
 
-  self = Log.open(@folder, @buffer_size, found)
+  @file = io.open_to_write(log_path(@folder), create: false)
+  @written_size = end
+  @has_failed = false
+  kept
 }
 
-fn Log.save_copy(self, kept: Map<Text, Chain>) {
+// Returns where the copy's committed bytes end.
+fn Log.save_copy(self, edit kept: Index) -> Size {
   var draft = Log.draft(@folder, @buffer_size)
-  for name, chain in kept {
-    for version in chain.versions { _ = draft.add_version(@read(name, version)) }
-  }
-
+  kept.relocate((name, version) => draft.add(:version(@read(name, version))))
   draft.publish(@last_commit)
 }
 

@@ -3,7 +3,7 @@
 // A transaction's changes stay in memory until it commits, so the log never has uncommitted work to
 // undo. The caller names each transaction, and may use the name again once that one has ended.
 import io
-import ./chain { CommitNumber, Snapshots, Version }
+import ./chain { CommitNumber, Snapshots, Version, seen }
 import ./index { Index }
 import ./log { Log, default_buffer_size }
 
@@ -197,17 +197,38 @@ fn Store.end(edit self, transaction: Str) -> Transaction {
 // Returns the names of the transactions that haven't ended, sorted.
 pub fn Store.open_transactions(self) -> List<Text> { @transactions.keys().sorted() }
 
+// A commit has at most one version of a report, so its number says which version a snapshot finds.
+spec fn looks_the_same(now: Index, was: Index, name: Str, snapshot: Int) -> Bool {
+  seen(now.history(name), snapshot)?.commit == seen(was.history(name), snapshot)?.commit
+    and (any version in now.history(name) { version.commit > snapshot })
+      == any version in was.history(name) { version.commit > snapshot }
+}
+
 // Removes the versions that no open or future transaction could see, and returns their number.
 pub fn Store.vacuum(edit self) -> Int {
+  // Each open transaction finds the same commits' versions, and meets the same conflicts.
+  claim every _, work in @transactions {
+    every name: Text { looks_the_same(@index, old @index, name, work.snapshot) }
+  }
+
+  // So does any that begins later.
+  claim every name: Text {
+    every snapshot: CommitNumber {
+      if not (old @index).has_changed_since(name, snapshot) {
+        looks_the_same(@index, old @index, name, snapshot)
+      }
+    }
+  }
+
+  claim identical(@transactions, old @transactions) and @log.last_commit == old @log.last_commit
+  claim if fails { identical(@index, old @index) }
   claim if succeeds and result == 0 { Log.rewrite never called }
 
   kept = @index_after_vacuum()
   removed = @index.version_count() - kept.version_count()
   if removed == 0 { return 0 }
 
-  var moved = Index.new()
-  @log.rewrite(kept.chains, (name, version) => moved.add(name, version))
-  @index = moved
+  @index = @log.rewrite(kept)
   removed
 }
 

@@ -161,6 +161,20 @@ test "a vacuum with nothing to remove writes nothing, so it works on a full disk
   expect Disk.changes_tried == changes_before
 }
 
+test "the index that vacuum installs is the one that the new file gives" {
+  var store = Store.open("club", each(1, 100, default_buffer_size))
+  for name in ["okafor", "silva", "ito"] { store.save(name, "first on {name}") }
+  store.begin("ann")
+  for name in ["ito", "okafor", "okafor"] { store.save(name, "later on {name}") }
+  store.save("silva", none)
+  expect store.vacuum() == 1
+  store.save("ito", "after the vacuum")
+
+  installed = store.index
+  Disk.restart(0)
+  expect Store.open("club").index == installed
+}
+
 test "vacuum doesn't hide a conflict with a report that came and went" {
   var store = store_with_two_scouts()
   store.save("silva", "tall")
