@@ -131,6 +131,8 @@ pub fn Chain.pruned(self, open: Snapshots) -> Chain {
     }
   }
 
+  claim every version in result.versions { @versions.has(version) }
+
   // No old text stays unless an open transaction sees it.
   claim every version in result.versions {
     version.is_deletion

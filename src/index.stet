@@ -14,6 +14,13 @@ spec fn history_in(chains: Map<Text, Chain>, name: Str) -> [Version] {
   if chains.get(name) is some(chain) { chain.versions } else { [] }
 }
 
+// True if no version is newer than this commit.
+pub spec fn Index.is_within(self, commit: Int) -> Bool {
+  every name: Text {
+    every version in @history(name) { version.commit <= commit }
+  }
+}
+
 // Returns the version of a report that a snapshot sees, or none if it didn't exist then.
 pub fn Index.find(self, name: Str, snapshot: CommitNumber) -> Version? {
   claim result == seen(@history(name), snapshot)
@@ -63,9 +70,18 @@ pub fn Index.pruned(self, open: Snapshots) -> Index {
     }
   }
 
+  // No version is made up.
+  claim every name: Text {
+    every version in result.history(name) { @history(name).has(version) }
+  }
+
   var chains = Map<Text, Chain>()
   for name, chain in @chains {
     invariant every done, _ in chains { @chains.has(done) and not _rest.has(done) }
+    invariant every done: Text {
+      every version in history_in(chains, done) { @history(done).has(version) }
+    }
+
     invariant every done: Text {
       every snapshot: CommitNumber {
         if not _rest.has(done) and is_open_or_future(snapshot, open, @history(done)) {

@@ -63,10 +63,12 @@ fn remove_draft(folder: Path) { io.remove(draft_path(folder), durable: false) }
 
 spec fn may_change() -> Bool { io.exists returned false or replay returned _ }
 
-// Opens the log in a folder, and creates it if there's none. Passes each committed version to
-// `found`, oldest first, which returns false if it's out of order. A damaged log is left as it is,
-// and so is its draft, which may have the only good copy of a report.
-pub fn Log.open(folder: Path, buffer_size: Size, found: fn(Str, Version) -> Bool) -> Log {
+// Opens the log in a folder, and creates it if there's none. Returns it, and the index of its
+// committed versions. A damaged log is left as it is, and so is its draft, which may have the only
+// good copy of a report.
+pub fn Log.open(folder: Path, buffer_size: Size) -> (Log, Index) {
+  claim if succeeds { result.1.is_within(result.0.last_commit) }
+
   // If there's a log, nothing is changed until all of it has been checked.
   claim before io.remove(_, _) { may_change() }
   claim before io.rename(_, _, _) { may_change() }
@@ -82,7 +84,7 @@ pub fn Log.open(folder: Path, buffer_size: Size, found: fn(Str, Version) -> Bool
   // This also syncs the file's name, in case the run that renamed it was killed before it could.
   file = io.open_to_write(log_path(folder))
   end = committed_end(file)
-  last_commit = replay(file, end, found)
+  (index, last_commit) = replay(file, end)
 
   remove_draft(folder)
   if not ends_with_mark(file, end) { restore_copy_of_mark(file, end) }
@@ -90,7 +92,7 @@ pub fn Log.open(folder: Path, buffer_size: Size, found: fn(Str, Version) -> Bool
   // The size and the mark that were read may not have reached the disk, so they're written again.
   file.resize(end + mark_size)
   set_mark(file, end)
-  Log { folder, file, buffer_size, last_commit, written_size: end }
+  (Log { folder, file, buffer_size, last_commit, written_size: end }, index)
 }
 
 fn Log.draft(folder: Path, buffer_size: Size) -> Log {
@@ -158,11 +160,15 @@ fn set_mark(file: io.File, end: Size) {
   file.sync()
 }
 
-// Reads the entries up to `end`, and returns the number of the last commit.
-fn replay(file: io.File, end: Size, found: fn(Str, Version) -> Bool) -> CommitNumber {
+// Reads the entries up to `end`, and returns their index and the number of the last commit.
+fn replay(file: io.File, end: Size) -> (Index, CommitNumber) {
+  claim if succeeds { result.0.is_within(result.1) }
+
   var reader = file.reader(at: first_entry), offset: Size = first_entry
-  var newest: CommitNumber = 0, is_sealed = false
+  var index = Index.new(), newest: CommitNumber = 0, is_sealed = false
   while offset < end {
+    invariant index.is_within(newest)
+
     damage = LogError.damaged(offset)
     _ = reader.fill(frame.header_size)
     size = frame.size_of(reader.buffered()) else fail damage
@@ -170,7 +176,7 @@ fn replay(file: io.File, end: Size, found: fn(Str, Version) -> Bool) -> CommitNu
 
     match decode(reader.buffered()[..size]) else fail damage {
       :version(record) => {
-        if not found(record.name, record.version_at(Place { offset, size })) { fail damage }
+        if not index.add(record.name, record.version_at(Place { offset, size })) { fail damage }
         (newest, is_sealed) = (max(newest, record.commit), false)
       }
       :seal(commit) => {
@@ -184,7 +190,7 @@ fn replay(file: io.File, end: Size, found: fn(Str, Version) -> Bool) -> CommitNu
   }
 
   if not is_sealed { fail LogError.damaged(end) }
-  newest
+  (index, newest)
 }
 
 fn decode(framed: [u8]) -> Entry? { bytes.try_decode<Entry>(try frame.unwrap(framed)) }
@@ -212,7 +218,7 @@ pub fn Log.read(self, name: Str, version: Version) -> Record {
 // Saves the changes as the next commit, and returns each one's version once they're all durable.
 // After a failure, the next `open` finds all of them or none.
 pub fn Log.commit(edit self, changes: Map<Text, Text?>) -> Map<Text, Version> {
-  claim if succeeds { @last_commit == old @last_commit + 1 }
+  claim @last_commit == old @last_commit + if succeeds { 1 } else { 0 }
   claim if succeeds {
     every _, version in result { version.commit == @last_commit }
   }

@@ -6,18 +6,15 @@ const path = "club/reports.log"
 
 fn open_log() -> Log {
   io.make_folders("club")
-  Log.open("club", default_buffer_size, (_, _) => true)
+  Log.open("club", default_buffer_size).0
 }
 
 // Reopens the log, and returns all that's in it.
 fn saved_records() -> List<Record> {
-  var versions = List<(Text, Version)>()
-  log = Log.open("club", default_buffer_size, (name, version) => {
-    versions.push((name, version))
-    true
+  (log, index) = Log.open("club", default_buffer_size)
+  index.chains.keys().flat_map(name => {
+    index.versions_of(name).map(version => log.read(name, version))
   })
-
-  versions.map(((name, version)) => log.read(name, version))
 }
 
 fn one_change(name: Str, text: Text?) -> Map<Text, Text?> { Map.of_pairs([(copy name, text)]) }
@@ -133,8 +130,13 @@ test "a draft is left beside a damaged log, and removed beside a sound one" {
 }
 
 test "versions that are out of order are damage" {
-  _ = commit_twice()
-  expect Log.open("club", default_buffer_size, (_, _) => false) fails LogError.damaged(_)
+  var log = open_log()
+  for commit in [2, each(1, 2)] {
+    _ = log.add_version(Record { name: "okafor", commit, text: "quick" })
+  }
+
+  log.seal(2)
+  expect saved_records() fails LogError.damaged(_)
 }
 
 test "a seal that's older than a version before it is damage" {

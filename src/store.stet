@@ -34,14 +34,17 @@ pub program_only type Store {
   transactions: Map<Text, Transaction> = Map(),
   lock: io.Lock,
 }
+  // So a new transaction sees every commit so far, and the next commit is newer than every
+  // snapshot.
+  claim @index.is_within(@log.last_commit)
+  claim every _, work in @transactions { work.snapshot <= @log.last_commit }
 
 // Opens the store in a folder, creating or recovering it as needed. A commit that's larger than
 // `buffer_size` takes several writes.
 pub fn Store.open(folder: Path, buffer_size: Size = default_buffer_size) -> Store {
   io.make_folders(folder)
   lock = io.lock("{folder}/", wait: 0s) catch io.Error { reason: :busy, .. } { fail InUse {} }
-  var index = Index.new()
-  log = Log.open(folder, buffer_size, (name, version) => index.add(name, version))
+  (log, index) = Log.open(folder, buffer_size)
   Store { log, index, lock }
 }
 
@@ -214,9 +217,7 @@ pub fn Store.vacuum(edit self) -> Int {
   // So does any that begins later.
   claim every name: Text {
     every snapshot: CommitNumber {
-      if not (old @index).has_changed_since(name, snapshot) {
-        looks_the_same(@index, old @index, name, snapshot)
-      }
+      if snapshot >= @log.last_commit { looks_the_same(@index, old @index, name, snapshot) }
     }
   }
 
