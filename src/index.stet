@@ -59,6 +59,20 @@ pub fn Index.add(edit self, name: Str, version: Version) -> Bool {
   @chains.get_or_insert(name, Chain.new()).add(version)
 }
 
+// Adds one commit's versions, which are later than all that the index has.
+pub fn Index.add_all(edit self, versions: Map<Text, Version>) {
+  proved require every name, version in versions {
+    every earlier in @history(name) { earlier.commit < version.commit }
+  }
+
+  claim every name, version in versions { @history(name) == (old self).history(name) + [version] }
+  claim every name: Text {
+    versions.has(name) or @history(name) == (old self).history(name)
+  }
+
+  for name, version in versions { _ = @add(name, version) }
+}
+
 // Returns the index as vacuum should leave it. A report with no versions left is forgotten.
 pub fn Index.pruned(self, open: Snapshots) -> Index {
   claim every name: Text {

@@ -215,12 +215,31 @@ pub fn Log.read(self, name: Str, version: Version) -> Record {
   record
 }
 
+spec fn was_added(name: Str, text: Text?, version: Version) -> Bool {
+  any Log.add(_, entry) returned place {
+    place == version.place
+      and entry is :version(record)
+      and record.name == name
+      and record.commit == version.commit
+      and record.text == text
+  }
+}
+
 // Saves the changes as the next commit, and returns each one's version once they're all durable.
 // After a failure, the next `open` finds all of them or none.
 pub fn Log.commit(edit self, changes: Map<Text, Text?>) -> Map<Text, Version> {
   claim @last_commit == old @last_commit + if succeeds { 1 } else { 0 }
   claim if succeeds {
-    every _, version in result { version.commit == @last_commit }
+    every name, version in result { changes.has(name) and version.commit == @last_commit }
+  }
+
+  // Each change gets a version, whose place is the one that its text was given.
+  claim if succeeds {
+    every name, text in changes {
+      result.get(name) is some(version)
+        and version.is_deletion == (text is none)
+        and was_added(name, text, version)
+    }
   }
 
   // However large the commit is, the mark moves only once, and only after the seal was added.

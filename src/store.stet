@@ -141,11 +141,45 @@ pub fn Store.commit(edit self, transaction: Str) -> Outcome {
     Log.commit never called and identical(@index, old @index)
   }
 
-  // The winner isn't told so until the log has its changes.
+  // The winner isn't told so until the log has its changes, and the index has the log's versions.
   claim if succeeds
       and result is :committed
       and (old @transactions).get(transaction) is some(work) {
-    work.changes.is_empty() or any Log.commit(_, changes) returned _ { changes == work.changes }
+    work.changes.is_empty()
+      or any Log.commit(_, changes) returned versions {
+        changes == work.changes and every name, version in versions {
+          @index.history(name) == (old @index).history(name) + [version]
+        }
+      }
+  }
+
+  // Only a winner that changed something gets a number.
+  claim if succeeds and (old @transactions).get(transaction) is some(work) {
+    is_saved = result is :committed and not work.changes.is_empty()
+    @log.last_commit == old @log.last_commit + if is_saved { 1 } else { 0 }
+  }
+
+  // A transaction that begins now finds the winner's version of each report that it wrote, and none
+  // that it deleted. Any that's still open would lose a conflict over each of them.
+  claim if succeeds
+      and result is :committed
+      and (old @transactions).get(transaction) is some(work) {
+    every name, text in work.changes {
+      found = @index.find(name, @log.last_commit)
+      (if text is none { found is none } else { found?.commit == @log.last_commit })
+        and every _, other in @transactions { @index.has_changed_since(name, other.snapshot) }
+    }
+  }
+
+  // It adds no version to any other report, and none at all if it fails.
+  claim if (old @transactions).get(transaction) is some(work) {
+    every name: Text {
+      work.changes.has(name) or @index.history(name) == (old @index).history(name)
+    }
+  }
+
+  claim if fails {
+    identical(@index, old @index) and @log.last_commit == old @log.last_commit
   }
 
   // No snapshot that has been taken sees anything different.
@@ -161,10 +195,7 @@ pub fn Store.commit(edit self, transaction: Str) -> Outcome {
   if ended.first_conflict(@index) is some(name) { return :conflict(name) }
   if ended.changes.is_empty() { return :committed }
 
-  for name, version in @log.commit(ended.changes) {
-    if not @index.add(name, version) { panic("a new commit is later than every version") }
-  }
-
+  @index.add_all(@log.commit(ended.changes))
   :committed
 }
 
