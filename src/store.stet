@@ -38,6 +38,38 @@ pub program_only type Store {
   // snapshot.
   claim @index.is_within(@log.last_commit)
   claim every _, work in @transactions { work.snapshot <= @log.last_commit }
+  // Whatever happens while a transaction is open, it keeps its snapshot and finds the same versions
+  // there. A conflict that it would lose never goes away.
+  claim every method {
+    every transaction, earlier in (old self).transactions {
+      if @transactions.get(transaction) is some(work) {
+        work.snapshot == earlier.snapshot and every name: Text {
+          is_undisturbed(@index, (old self).index, name, work.snapshot)
+        }
+      }
+    }
+  }
+
+// A commit has at most one version of a report, so its number says which version a snapshot finds.
+spec fn is_undisturbed(now: Index, was: Index, name: Str, snapshot: Int) -> Bool {
+  seen(now.history(name), snapshot)?.commit == seen(was.history(name), snapshot)?.commit
+    and (is_contested(now, name, snapshot) or not is_contested(was, name, snapshot))
+}
+
+spec fn is_contested(index: Index, name: Str, snapshot: Int) -> Bool {
+  any version in index.history(name) { version.commit > snapshot }
+}
+
+// True if no other transaction began, ended, or had its snapshot or its changes touched.
+spec fn others_are_kept(now: Store, was: Store, transaction: Str) -> Bool {
+  every other: Text {
+    other == transaction or identical(now.transactions.get(other), was.transactions.get(other))
+  }
+}
+
+spec fn saves_nothing(now: Store, was: Store) -> Bool {
+  identical(now.index, was.index) and identical(now.log, was.log)
+}
 
 // Opens the store in a folder, creating or recovering it as needed. A commit that's larger than
 // `buffer_size` takes several writes.
@@ -55,6 +87,10 @@ pub fn Store.begin(edit self, transaction: Str) {
       and work.snapshot == @log.last_commit
       and work.changes.is_empty()
   }
+
+  claim others_are_kept(self, old self, transaction) and saves_nothing(self, old self)
+  claim if fails { identical(@transactions, old @transactions) }
+  claim never uses files
 
   if @transactions.has(transaction) { fail Misuse.already_open(transaction) }
   @transactions[transaction] = Transaction { snapshot: @log.last_commit }
@@ -92,37 +128,56 @@ pub fn Store.list(self, transaction: Str) -> List<Text> {
   names
 }
 
+// True if the transaction's change to this report is now `text`, and its others are as they were.
+spec fn is_noted(now: Store, was: Store, transaction: Str, name: Str, text: Text?) -> Bool {
+  now.transactions.get(transaction) is some(work)
+    and was.transactions.get(transaction) is some(earlier)
+    and work.changes.get(name) == some(text)
+    and every other: Text {
+      other == name or work.changes.get(other) == earlier.changes.get(other)
+    }
+}
+
 pub fn Store.write(edit self, transaction: Str, name: Str, text: Str) {
+  claim succeeds == (old @transactions).has(transaction)
+  claim if succeeds { is_noted(self, old self, transaction, name, copy text) }
+  claim others_are_kept(self, old self, transaction) and saves_nothing(self, old self)
+  claim never uses files
+
   @change(transaction, name, copy text)
 }
 
-pub fn Store.delete(edit self, transaction: Str, name: Str) { @change(transaction, name, none) }
+pub fn Store.delete(edit self, transaction: Str, name: Str) {
+  claim succeeds == (old @transactions).has(transaction)
+  claim if succeeds { is_noted(self, old self, transaction, name, none) }
+  claim others_are_kept(self, old self, transaction) and saves_nothing(self, old self)
+  claim never uses files
+
+  @change(transaction, name, none)
+}
 
 fn Store.change(edit self, transaction: Str, name: Str, take text: Text?) {
-  claim if succeeds and (old @transactions).get(transaction) is some(earlier) {
-    @transactions.get(transaction) is some(work)
-      and work.snapshot == earlier.snapshot
-      and work.changes.get(name) == some(old text)
-  }
-
-  // Nobody else can see the change.
-  claim identical(@index, old @index)
-  claim every other: Text {
-    other == transaction or identical(@transactions.get(other), (old @transactions).get(other))
-  }
-
   edit writer = @transactions.get(transaction) else fail Misuse.not_open(transaction)
   writer.changes[name] = text
 }
 
 // Ends the transaction, and saves nothing.
-pub fn Store.abandon(edit self, transaction: Str) { _ = @end(transaction) }
+pub fn Store.abandon(edit self, transaction: Str) {
+  claim succeeds == (old @transactions).has(transaction)
+  claim not @transactions.has(transaction)
+  claim others_are_kept(self, old self, transaction) and saves_nothing(self, old self)
+  claim never uses files
+
+  _ = @end(transaction)
+}
 
 // `conflict` names a report that an overlapping transaction changed and committed first.
 pub type Outcome = committed | conflict(name: Text)
 
 // Ends the transaction, and saves all of its changes durably, or none of them.
 pub fn Store.commit(edit self, transaction: Str) -> Outcome {
+  claim not @transactions.has(transaction) and others_are_kept(self, old self, transaction)
+
   // It loses exactly when someone has committed a change to one of its reports since it began.
   claim if succeeds and (old @transactions).get(transaction) is some(work) {
     (result is :conflict(_))
@@ -203,10 +258,8 @@ spec fn is_first_contested(name: Str, work: Transaction, index: Index) -> Bool {
   changes = work.changes.entry_list()
   any i in 0..changes.size {
     changes[i].key == name
-      and (any version in index.history(name) { version.commit > work.snapshot })
-      and every j in 0..i {
-        every version in index.history(changes[j].key) { version.commit <= work.snapshot }
-      }
+      and is_contested(index, name, work.snapshot)
+      and every j in 0..i { not is_contested(index, changes[j].key, work.snapshot) }
   }
 }
 
@@ -231,11 +284,9 @@ fn Store.end(edit self, transaction: Str) -> Transaction {
 // Returns the names of the transactions that haven't ended, sorted.
 pub fn Store.open_transactions(self) -> List<Text> { @transactions.keys().sorted() }
 
-// A commit has at most one version of a report, so its number says which version a snapshot finds.
 spec fn looks_the_same(now: Index, was: Index, name: Str, snapshot: Int) -> Bool {
-  seen(now.history(name), snapshot)?.commit == seen(was.history(name), snapshot)?.commit
-    and (any version in now.history(name) { version.commit > snapshot })
-      == any version in was.history(name) { version.commit > snapshot }
+  is_undisturbed(now, was, name, snapshot)
+    and is_contested(now, name, snapshot) == is_contested(was, name, snapshot)
 }
 
 // Removes the versions that no open or future transaction could see, and returns their number.
