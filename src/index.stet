@@ -28,8 +28,17 @@ pub fn Index.find(self, name: Str, snapshot: CommitNumber) -> Version? {
   (try @chains.get(name)).visible_at(snapshot)
 }
 
+pub spec fn has_no_repeats(names: [Text]) -> Bool {
+  every j in 0..names.size {
+    every i in 0..j { names[i] != names[j] }
+  }
+}
+
 // Returns the names of the reports that a snapshot sees.
 pub fn Index.names_at(self, snapshot: CommitNumber) -> List<Text> {
+  claim every name: Text { result.has(name) == (@find(name, snapshot) is not none) }
+  claim has_no_repeats(result)
+
   @chains.keys().filter(name => @find(name, snapshot) is not none)
 }
 

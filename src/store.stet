@@ -4,7 +4,7 @@
 // undo. The caller names each transaction, and may use the name again once that one has ended.
 import io
 import ./chain { CommitNumber, Snapshots, Version, seen }
-import ./index { Index }
+import ./index { Index, has_no_repeats }
 import ./log { Log, default_buffer_size }
 
 // `changes` has each report's latest text, or none if it was deleted. They're in the order that the
@@ -98,6 +98,7 @@ pub fn Store.begin(edit self, transaction: Str) {
 
 // Returns a report's text as the transaction sees it, or none if it sees no such report.
 pub fn Store.read(self, transaction: Str, name: Str) -> Text? {
+  claim fails == (not @transactions.has(transaction) or Log.read failed _)
   claim if succeeds and @transactions.get(transaction) is some(work) {
     if work.changes.get(name) is some(own_text) {
       result == own_text
@@ -115,12 +116,32 @@ pub fn Store.read(self, transaction: Str, name: Str) -> Text? {
   @log.read(name, try @index.find(name, reader.snapshot)).text
 }
 
+spec fn Transaction.sees(self, name: Str, index: Index) -> Bool {
+  match @changes.get(name) {
+    some(own_text) => own_text is not none
+    none => seen(index.history(name), @snapshot) is not none
+  }
+}
+
 // Returns the names of the reports that the transaction sees, sorted.
 pub fn Store.list(self, transaction: Str) -> List<Text> {
+  claim succeeds == @transactions.has(transaction)
+  claim if succeeds { result.is_sorted() and has_no_repeats(result) }
+
+  // It has just the reports for which `read` would return a text.
+  claim if succeeds and @transactions.get(transaction) is some(work) {
+    every name: Text { result.has(name) == work.sees(name, @index) }
+  }
+
   reader = @transactions.get(transaction) else fail Misuse.not_open(transaction)
   var names = @index.names_at(reader.snapshot)
   names.retain(name => not reader.changes.has(name))
   for name, text in reader.changes {
+    invariant every listed in names { reader.sees(listed, @index) and not _rest.has(listed) }
+    invariant every other: Text {
+      if reader.sees(other, @index) and not _rest.has(other) { names.has(other) }
+    }
+
     if text is not none { names.push(name) }
   }
 
@@ -176,6 +197,7 @@ pub type Outcome = committed | conflict(name: Text)
 
 // Ends the transaction, and saves all of its changes durably, or none of them.
 pub fn Store.commit(edit self, transaction: Str) -> Outcome {
+  claim fails == (not (old @transactions).has(transaction) or Log.commit failed _)
   claim not @transactions.has(transaction) and others_are_kept(self, old self, transaction)
 
   // It loses exactly when someone has committed a change to one of its reports since it began.
