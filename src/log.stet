@@ -215,6 +215,12 @@ pub fn Log.read(self, name: Str, version: Version) -> Record {
   record
 }
 
+// Once a commit or a rewrite has failed, every later one is refused before it writes.
+spec fn stops_at_failure(now: Log, was: Log, is_failure: Bool) -> Bool {
+  now.has_failed == is_failure
+    and (not was.has_failed or (is_failure and not io.File.write_at called))
+}
+
 spec fn was_added(name: Str, text: Text?, version: Version) -> Bool {
   any Log.add(_, entry) returned place {
     place == version.place
@@ -252,6 +258,8 @@ pub fn Log.commit(edit self, changes: Map<Text, Text?>) -> Map<Text, Version> {
     after io.File.write_at(_, _, _) returned _ { io.File.sync returned _ }
   }
 
+  claim stops_at_failure(self, old self, fails)
+
   if @has_failed { fail LogError.needs_reopening }
   @has_failed = true
 
@@ -269,6 +277,7 @@ pub fn Log.commit(edit self, changes: Map<Text, Text?>) -> Map<Text, Version> {
 // read.
 pub fn Log.rewrite(edit self, take kept: Index) -> Index {
   claim @last_commit == old @last_commit
+  claim stops_at_failure(self, old self, fails)
   claim if succeeds {
     every name: Text { are_alike(result.history(name), (old kept).history(name)) }
   }

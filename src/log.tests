@@ -169,5 +169,29 @@ test "after a failed commit, nothing is written until the log is reopened" {
   Fs.failing_syncs = 1
   expect log.commit(one_change("okafor", "quick")) fails io.Error { .. }
   expect log.commit(one_change("silva", "tall")) fails LogError.needs_reopening
+  expect log.rewrite(Index.new()) fails LogError.needs_reopening
   expect saved_records().is_empty()
+}
+
+// The rename may have happened, and then a commit would go to a file that no longer has a name.
+test "nor after a rewrite that fails at any point" {
+  _ = commit_twice()
+  var (log, index) = Log.open("club", default_buffer_size)
+  Disk.failing_calls = [each(0..40)]
+  has_failed = {
+    _ = log.rewrite(index)
+    false
+  } catch io.Error(_) {
+    true
+  }
+
+  Disk.failing_calls = []
+
+  if has_failed {
+    expect log.commit(one_change("ito", "brave")) fails LogError.needs_reopening
+    expect saved_records() == both_commits
+  } else {
+    _ = log.commit(one_change("ito", "brave"))
+    expect saved_records() == both_commits + [Record { name: "ito", commit: 3, text: "brave" }]
+  }
 }

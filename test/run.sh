@@ -25,6 +25,13 @@ expect_text out 'ann committed'
 printf 'begin bo\nread bo okafor\n' | expect_exit 0 "$PROGRAM" clubs/rovers/
 expect_text out 'bo read okafor: Quick feet'
 
+# Vacuum's new file is as private as the one that it replaces.
+chmod 600 clubs/rovers/reports.log
+{ cat write; echo vacuum; } | expect_exit 0 "$PROGRAM" clubs/rovers
+expect_text out 'vacuum removed 1 version'
+expect_exit 0 ls -l clubs/rovers/reports.log
+expect_text out -rw-------
+
 echo 'sign okafor' | expect_exit 1 "$PROGRAM" clubs/rovers
 expect_text err "line 1: there's no step called sign"
 
