@@ -75,6 +75,17 @@ pub fn Log.open(folder: Path, buffer_size: Size) -> (Log, Index) {
   claim before io.create_new(_, _) { may_change() }
   claim before io.File.resize(_, _) { may_change() }
   claim before io.File.write_at(_, _, _) { may_change() }
+  claim never uses files except [
+    files.read,
+    io.remove,
+    io.rename,
+    io.create_new,
+    io.open_to_write,
+    io.File.resize,
+    io.File.write_at,
+    io.File.sync,
+    io.File.close,
+  ]
 
   if not io.exists(log_path(folder)) {
     remove_draft(folder)
