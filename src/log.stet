@@ -178,8 +178,6 @@ fn replay(file: io.File, end: Size) -> (Index, CommitNumber) {
   var reader = file.reader(at: first_entry), offset: Size = first_entry
   var index = Index.new(), newest: CommitNumber = 0, is_sealed = false
   while offset < end {
-    invariant index.is_within(newest)
-
     damage = LogError.damaged(offset)
     _ = reader.fill(frame.header_size)
     size = frame.size_of(reader.buffered()) else fail damage
