@@ -10,6 +10,8 @@
 - **Should a log with a bad mark and no copy of it open?** It doesn't, since it may have lost commits
   (rule 6). Builds from before the mark had a copy leave just such a log if a power cut tears the
   mark. Open it once with the old build, which repairs it. Their other logs open as they are.
+- **Does rule 6 cover a log that's deleted, or replaced by an older copy of itself?** It's taken not
+  to, since nothing in the folder could tell that from a new store or a restored backup.
 
 ## Rules that must always hold
 1. My transaction sees the store as it stood when I began, plus my own changes, and nothing else.
@@ -33,6 +35,7 @@
   version and a transaction that began before it is open.
 - Vacuum runs only when a script asks. It needs room for a copy of what it keeps, and rewrites
   nothing if there's nothing to remove.
+- Vacuum's new file has the permissions of the one that it replaces.
 - A write that fails ends the run. If it was a commit's, that commit is there on reopening whole or
   not at all.
 - Opening a store writes to it, even for a script that only reads.
