@@ -205,3 +205,19 @@ test "a vacuum that fills the disk gives the space back, and readers carry on" {
   expect io.list_names("club") == ["reports.log"]
   expect store.read("ann", "okafor") == "quick"
 }
+
+test "vacuum leaves alone a store that has taken its folder's name" {
+  var store = Store.open("club")
+  store.save("okafor", "quick")
+  store.save("okafor", "slow")
+
+  io.rename("club", "last-season")
+  var successor = Store.open("club")
+  successor.save("silva", "tall")
+  _ = take successor
+
+  expect store.vacuum() == 1
+  var reopened = Store.open("club")
+  reopened.begin("cy")
+  expect reopened.list("cy") == ["silva"]
+}
