@@ -1,3 +1,4 @@
+import file_details
 import system { FakeDisk }
 
 with Fs, Disk, FileInfo, FileControl = FakeDisk.new()
@@ -220,4 +221,17 @@ test "vacuum leaves alone a store that has taken its folder's name" {
   var reopened = Store.open("club")
   reopened.begin("cy")
   expect reopened.list("cy") == ["silva"]
+}
+
+test "a log that's a symbolic link is refused, and nothing is changed" {
+  var store = Store.open("club")
+  store.save("okafor", "quick")
+  _ = take store
+
+  io.rename("club/reports.log", "club/real.log")
+  file_details.make_symlink(each("real.log", "gone.log"), "club/reports.log")
+
+  files = copy Fs.files
+  expect Store.open("club") fails io.Error { reason: :link, .. }
+  expect Fs.files == files
 }
