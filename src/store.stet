@@ -197,6 +197,7 @@ pub type Outcome = committed | conflict(name: Text)
 
 // Ends the transaction, and saves all of its changes durably, or none of them.
 pub fn Store.commit(edit self, transaction: Str) -> Outcome {
+  claim never uses files except [io.File.write_at, io.File.sync]
   claim fails == (not (old @transactions).has(transaction) or Log.commit failed _)
   claim not @transactions.has(transaction) and others_are_kept(self, old self, transaction)
 
@@ -313,6 +314,18 @@ spec fn looks_the_same(now: Index, was: Index, name: Str, snapshot: Int) -> Bool
 
 // Removes the versions that no open or future transaction could see, and returns their number.
 pub fn Store.vacuum(edit self) -> Int {
+  // It goes through what was opened and locked. A path may lead to another store by now.
+  claim never uses files except [
+    io.Folder.create_new,
+    io.Folder.open_to_write,
+    io.Folder.remove,
+    io.Folder.rename,
+    io.File.read_exact,
+    io.File.write_at,
+    io.File.sync,
+    io.File.close,
+  ]
+
   // Each open transaction finds the same commits' versions, and meets the same conflicts.
   claim every _, work in @transactions {
     every name: Text { looks_the_same(@index, old @index, name, work.snapshot) }

@@ -1,0 +1,78 @@
+// Changes a store's files behind its back, as a user or another program might while a run is open.
+import file_details
+import io
+import system { FakeDisk }
+import ./store { Store }
+
+with Fs, Disk, FileInfo, FileControl = FakeDisk.new()
+
+type Prospect = okafor | silva
+type Action = revise(Prospect) | delete(Prospect) | vacuum
+
+// What a user has been told is committed.
+type Reports = Map<Text, Text>
+
+fn commit(edit store: Store, edit told: Reports, name: Str, text: Text?) {
+  store.begin("ann")
+  match text {
+    some(written) => store.write("ann", name, written)
+    none => store.delete("ann", name)
+  }
+
+  outcome = store.commit("ann")
+  expect outcome == :committed
+  if text is some(written) { told[name] = written } else { _ = told.swap_remove(name) }
+}
+
+fn perform(edit store: Store, edit told: Reports, actions: [Action]) {
+  for number, action in actions {
+    match action {
+      :revise(prospect) => commit(edit store, edit told, prospect.name, "text {number}")
+      :delete(prospect) => commit(edit store, edit told, prospect.name, none)
+      :vacuum => _ = store.vacuum()
+    }
+  }
+}
+
+fn reports_in(folder: Path) -> Reports {
+  var store = Store.open(folder)
+  store.begin("cy")
+  Map.of(store.list("cy"), name => (copy name, store.read("cy", name) else panic("it's listed")))
+}
+
+// Makes another store, and returns its reports.
+fn make_store(folder: Path) -> Reports {
+  var store = Store.open(folder), told = Reports()
+  commit(edit store, edit told, "ito", "brave")
+  told
+}
+
+type Move = renamed | renamed_and_name_reused | link_pointed_elsewhere
+
+test "a run keeps to the store that it opened, wherever its path leads later" (
+  move: Move,
+  earlier: List<Action>,
+  later: List<Action>,
+) {
+  others = make_store("other")
+  if move is :link_pointed_elsewhere {
+    io.make_folders("ours")
+    file_details.make_symlink("ours", "club")
+  }
+
+  var store = Store.open("club"), told = Reports()
+  perform(edit store, edit told, earlier)
+
+  if move is :link_pointed_elsewhere {
+    io.remove("club")
+    file_details.make_symlink("other", "club")
+  } else {
+    io.rename("club", "ours")
+    if move is :renamed_and_name_reused { io.rename("other", "club") }
+  }
+
+  perform(edit store, edit told, later)
+  _ = take store
+  expect reports_in("ours") == told
+  expect reports_in(if move is :renamed { "other" } else { "club" }) == others
+}
