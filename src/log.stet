@@ -42,58 +42,68 @@ pub LogError is Shown {
   }
 }
 
-pub type Log {
-  folder: Path,
-  file: io.File,
-  // Frames are gathered until there are this many bytes, and then written together.
-  buffer_size: Size,
-  pub readonly last_commit: CommitNumber = 0,
-  written_size: Size = first_entry,  // where `unwritten` goes in the file
-  unwritten: List<u8> = [],
+pub program_only type Log {
+  // It's kept open, since its path may come to lead to another store. It follows no links.
+  folder: io.Folder,
+  writer: Writer,
+  pub readonly last_commit: CommitNumber,
   // After a failed write, only recovery can tell what the file holds.
   has_failed: Bool = false,
 }
 
-fn log_path(folder: Path) -> Path { "{folder}/reports.log" }
+// Adds entries to the log's file, or to a draft.
+type Writer {
+  file: io.File,
+  // Frames are gathered until there are this many bytes, and then written together.
+  buffer_size: Size,
+  written_size: Size = first_entry,  // where `unwritten` goes in the file
+  unwritten: List<u8> = [],
+}
+
+const log_name = "reports.log"
 
 // A new log is written here, and takes the log's name once it's whole.
-fn draft_path(folder: Path) -> Path { "{folder}/reports.draft" }
+const draft_name = "reports.draft"
 
-fn remove_draft(folder: Path) { io.remove(draft_path(folder), durable: false) }
+fn remove_draft(folder: io.Folder) { folder.remove(draft_name, durable: false) }
 
-spec fn may_change() -> Bool { io.exists returned false or replay returned _ }
+spec fn may_change() -> Bool {
+  io.Folder.exists(_, log_name) returned false or replay returned _
+}
 
 // Opens the log in a folder, and creates it if there's none. Returns it, and the index of its
 // committed versions. A damaged log is left as it is, and so is its draft, which may have the only
 // good copy of a report.
-pub fn Log.open(folder: Path, buffer_size: Size) -> (Log, Index) {
+pub fn Log.open(take folder: io.Folder, buffer_size: Size) -> (Log, Index) {
   claim if succeeds { result.1.is_within(result.0.last_commit) }
 
   // If there's a log, nothing is changed until all of it has been checked.
-  claim before io.remove(_, _) { may_change() }
-  claim before io.rename(_, _, _) { may_change() }
-  claim before io.create_new(_, _) { may_change() }
+  claim before io.Folder.remove(_, _) { may_change() }
+  claim before io.Folder.rename(_, _, _) { may_change() }
+  claim before io.Folder.create_new(_, _) { may_change() }
+  claim before io.Folder.open_to_write(_, _, create) { not create }
   claim before io.File.resize(_, _) { may_change() }
   claim before io.File.write_at(_, _, _) { may_change() }
   claim never uses files except [
     files.read,
-    io.remove,
-    io.rename,
-    io.create_new,
-    io.open_to_write,
+    io.Folder.remove,
+    io.Folder.rename,
+    io.Folder.create_new,
+    io.Folder.open_to_write,
+    io.Folder.sync,
     io.File.resize,
     io.File.write_at,
     io.File.sync,
     io.File.close,
   ]
 
-  if not io.exists(log_path(folder)) {
+  if not folder.exists(log_name) {
     remove_draft(folder)
-    _ = Log.draft(folder, buffer_size).publish(0)
+    _ = Writer.draft(folder, buffer_size).publish(folder, 0)
   }
 
-  // This also syncs the file's name, in case the run that renamed it was killed before it could.
-  file = io.open_to_write(log_path(folder))
+  folder.sync()  // The run that gave the log its name may have been killed before it synced that.
+  file = folder.open_to_write(log_name, create: false)
   end = committed_end(file)
   (index, last_commit) = replay(file, end)
 
@@ -103,20 +113,20 @@ pub fn Log.open(folder: Path, buffer_size: Size) -> (Log, Index) {
   // The size and the mark that were read may not have reached the disk, so they're written again.
   file.resize(end + mark_size)
   set_mark(file, end)
-  (Log { folder, file, buffer_size, last_commit, written_size: end }, index)
+  (Log { folder, writer: Writer { file, buffer_size, written_size: end }, last_commit }, index)
 }
 
-fn Log.draft(folder: Path, buffer_size: Size) -> Log {
-  file = io.create_new(draft_path(folder), replacing: log_path(folder))
+fn Writer.draft(folder: io.Folder, buffer_size: Size) -> Writer {
+  file = folder.create_new(draft_name, replacing: log_name)
   file.write_at(0, signature)
-  Log { folder, file, buffer_size }
+  Writer { file, buffer_size }
 }
 
 // Puts a draft in the log's place, in one step, and returns where its committed bytes end.
-fn Log.publish(take self, last_commit: CommitNumber) -> Size {
+fn Writer.publish(take self, folder: io.Folder, last_commit: CommitNumber) -> Size {
   @seal(last_commit)
   (take @file).close()
-  io.rename(draft_path(@folder), log_path(@folder))
+  folder.rename(draft_name, log_name)
   @written_size
 }
 
@@ -218,7 +228,7 @@ pub fn Log.read(self, name: Str, version: Version) -> Record {
   }
 
   damage = LogError.damaged(version.place.offset)
-  framed = @file.read_exact(version.place.offset, version.place.size) else fail damage
+  framed = @writer.file.read_exact(version.place.offset, version.place.size) else fail damage
   some(:version(record)) = decode(framed) else fail damage
   if record.name != name or record.version_at(version.place) != version { fail damage }
   record
@@ -231,7 +241,7 @@ spec fn stops_at_failure(now: Log, was: Log, is_failure: Bool) -> Bool {
 }
 
 spec fn was_added(name: Str, text: Text?, version: Version) -> Bool {
-  any Log.add(_, entry) returned place {
+  any Writer.add(_, entry) returned place {
     place == version.place
       and entry is :version(record)
       and record.name == name
@@ -259,7 +269,7 @@ pub fn Log.commit(edit self, changes: Map<Text, Text?>) -> Map<Text, Version> {
 
   // However large the commit is, the mark moves only once, and only after the seal was added.
   claim set_mark.calls.size <= 1
-  claim before set_mark(_, _) { last Log.add(_, entry) returned _ and entry is :seal(_) }
+  claim before set_mark(_, _) { last Writer.add(_, entry) returned _ and entry is :seal(_) }
 
   // Every write is synced before it returns.
   claim if succeeds { set_mark returned _ }
@@ -274,9 +284,13 @@ pub fn Log.commit(edit self, changes: Map<Text, Text?>) -> Map<Text, Version> {
 
   commit = @last_commit + 1
   var versions = Map<Text, Version>()
-  for name, text in changes { versions[name] = @add_version(Record { name, commit, text }) }
-  @seal(commit)
+  for name, text in changes {
+    versions[name] = @writer.add_version(Record { name, commit, text })
+  }
 
+  @writer.seal(commit)
+
+  @last_commit = commit
   @has_failed = false
   versions
 }
@@ -300,24 +314,24 @@ pub fn Log.rewrite(edit self, take kept: Index) -> Index {
     fail e
   }
 
-  @file = io.open_to_write(log_path(@folder), create: false)
-  @written_size = end
+  @writer.file = @folder.open_to_write(log_name, create: false)
+  @writer.written_size = end
   @has_failed = false
   kept
 }
 
 // Returns where the copy's committed bytes end.
 fn Log.save_copy(self, edit kept: Index) -> Size {
-  var draft = Log.draft(@folder, @buffer_size)
+  var draft = Writer.draft(@folder, @writer.buffer_size)
   kept.relocate((name, version) => draft.add(:version(@read(name, version))))
-  draft.publish(@last_commit)
+  draft.publish(@folder, @last_commit)
 }
 
-fn Log.add_version(edit self, take record: Record) -> Version {
+fn Writer.add_version(edit self, take record: Record) -> Version {
   record.version_at(@add(:version(record)))
 }
 
-fn Log.add(edit self, entry: Entry) -> Place {
+fn Writer.add(edit self, entry: Entry) -> Place {
   framed = frame.wrap(bytes.encode(entry))
   place = Place { offset: @written_size + @unwritten.size, size: framed.size }
   @unwritten.extend(framed)
@@ -325,18 +339,17 @@ fn Log.add(edit self, entry: Entry) -> Place {
   place
 }
 
-fn Log.flush(edit self) {
+fn Writer.flush(edit self) {
   @file.write_at(@written_size, @unwritten)
   @written_size += @unwritten.size
   @unwritten.clear()
 }
 
-fn Log.seal(edit self, commit: CommitNumber) {
+fn Writer.seal(edit self, commit: CommitNumber) {
   _ = @add(:seal(commit))
   end: Size = @written_size + @unwritten.size
   @unwritten.extend(mark_for(end))
   @flush()
   set_mark(@file, end)
   @written_size = end  // The next commit overwrites the mark's copy.
-  @last_commit = commit
 }

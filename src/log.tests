@@ -4,14 +4,15 @@ with Fs, Disk, FileInfo, FileControl = FakeDisk.new()
 
 const path = "club/reports.log"
 
-fn open_log() -> Log {
-  io.make_folders("club")
-  Log.open("club", default_buffer_size).0
+fn open_with_index() -> (Log, Index) {
+  Log.open(io.Folder.open_or_create("club"), default_buffer_size)
 }
+
+fn open_log() -> Log { open_with_index().0 }
 
 // Reopens the log, and returns all that's in it.
 fn saved_records() -> List<Record> {
-  (log, index) = Log.open("club", default_buffer_size)
+  (log, index) = open_with_index()
   index.chains.keys().flat_map(name => {
     index.versions_of(name).map(version => log.read(name, version))
   })
@@ -23,7 +24,7 @@ fn one_change(name: Str, text: Text?) -> Map<Text, Text?> { Map.of_pairs([(copy 
 fn commit_twice() -> Size {
   var log = open_log()
   _ = log.commit(one_change("okafor", "quick"))
-  first_end = log.written_size
+  first_end = log.writer.written_size
   _ = log.commit(Map.of_pairs([("okafor", none), ("silva", some("tall"))]))
   first_end
 }
@@ -132,17 +133,17 @@ test "a draft is left beside a damaged log, and removed beside a sound one" {
 test "versions that are out of order are damage" {
   var log = open_log()
   for commit in [2, each(1, 2)] {
-    _ = log.add_version(Record { name: "okafor", commit, text: "quick" })
+    _ = log.writer.add_version(Record { name: "okafor", commit, text: "quick" })
   }
 
-  log.seal(2)
+  log.writer.seal(2)
   expect saved_records() fails LogError.damaged(_)
 }
 
 test "a seal that's older than a version before it is damage" {
   var log = open_log()
-  _ = log.add_version(Record { name: "okafor", commit: 2, text: "quick" })
-  log.seal(1)
+  _ = log.writer.add_version(Record { name: "okafor", commit: 2, text: "quick" })
+  log.writer.seal(1)
   expect saved_records() fails LogError.damaged(_)
 }
 
@@ -176,7 +177,7 @@ test "after a failed commit, nothing is written until the log is reopened" {
 // The rename may have happened, and then a commit would go to a file that no longer has a name.
 test "nor after a rewrite that fails at any point" {
   _ = commit_twice()
-  var (log, index) = Log.open("club", default_buffer_size)
+  var (log, index) = open_with_index()
   Disk.failing_calls = [each(0..40)]
   has_failed = {
     _ = log.rewrite(index)

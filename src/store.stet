@@ -73,9 +73,10 @@ spec fn saves_nothing(now: Store, was: Store) -> Bool {
 
 // Opens the store in a folder, creating or recovering it as needed. A commit that's larger than
 // `buffer_size` takes several writes.
-pub fn Store.open(folder: Path, buffer_size: Size = default_buffer_size) -> Store {
-  io.make_folders(folder)
-  lock = io.lock("{folder}/", wait: 0s) catch io.Error { reason: :busy, .. } { fail InUse {} }
+pub fn Store.open(path: Path, buffer_size: Size = default_buffer_size) -> Store {
+  io.make_folders(path)
+  folder = io.Folder.open_to_edit(path)
+  lock = folder.lock(wait: 0s) catch io.Error { reason: :busy, .. } { fail InUse {} }
   (log, index) = Log.open(folder, buffer_size)
   Store { log, index, lock }
 }
