@@ -1,5 +1,6 @@
 import file_details
 import system { FakeDisk }
+import ./log { LogError }
 
 with Fs, Disk, FileInfo, FileControl = FakeDisk.new()
 
@@ -234,4 +235,33 @@ test "a log that's a symbolic link is refused, and nothing is changed" {
   files = copy Fs.files
   expect Store.open("club") fails io.Error { reason: :link, .. }
   expect Fs.files == files
+}
+
+test "a commit isn't acknowledged once a backup has taken the log's place" {
+  var store = Store.open("club")
+  store.save("okafor", "quick")
+  backup = io.read("club/reports.log")
+  store.save("okafor", "slow")
+
+  is_moved_aside = each(false, true)
+  if is_moved_aside { io.rename("club/reports.log", "club/reports.old") }
+  file = io.open_to_write("club/reports.log")
+  file.resize(0)
+  file.add(backup)
+
+  store.begin("ann")
+  store.write("ann", "silva", "tall")
+  expect store.commit("ann") fails LogError(_)
+  expect io.read("club/reports.log") == backup
+}
+
+test "vacuum doesn't undo the restoring of a backup" {
+  var store = Store.open("club")
+  store.save("okafor", "quick")
+  backup = io.read("club/reports.log")
+  store.save("okafor", none)
+
+  io.save("club/reports.log", backup)
+  expect store.vacuum() fails LogError(_)
+  expect io.read("club/reports.log") == backup
 }
