@@ -2,6 +2,7 @@
 import file_details
 import io
 import system { FakeDisk }
+import ./log { LogError }
 import ./store { Store }
 
 with Fs, Disk, FileInfo, FileControl = FakeDisk.new()
@@ -75,4 +76,64 @@ test "a run keeps to the store that it opened, wherever its path leads later" (
   _ = take store
   expect reports_in("ours") == told
   expect reports_in(if move is :renamed { "other" } else { "club" }) == others
+}
+
+type Tampering =
+  | removed
+  | moved_aside
+  | replaced_by_copy
+  | replaced_by_backup
+  | overwritten_by_backup
+  | cut_short(bytes_lost: u8)
+  | added_to
+
+const log_path = "club/reports.log"
+
+fn tamper(tampering: Tampering, backup: [u8]) {
+  contents = io.read(log_path)
+  match tampering {
+    :removed => io.remove(log_path)
+    :moved_aside => io.rename(log_path, "club/reports.old")
+    :replaced_by_copy => io.save(log_path, contents)
+    :replaced_by_backup => io.save(log_path, backup)
+    :overwritten_by_backup => overwrite(backup)
+    :cut_short(bytes_lost) => overwrite(contents[..max(0, contents.size - 1 - Int(bytes_lost))])
+    :added_to => overwrite(concat([contents, "more"]))
+  }
+}
+
+fn overwrite(contents: [u8]) {
+  file = io.open_to_write(log_path)
+  file.resize(0)
+  file.add(contents)
+}
+
+// Takes a backup after the earlier actions, and tampers with the log after the later ones.
+fn expect_stop(earlier: [Action], later: [Action], tampering: Tampering, next: Action) {
+  var store = Store.open("club"), told = Reports()
+  perform(edit store, edit told, earlier)
+  backup = io.read(log_path)
+  commit(edit store, edit told, "okafor", "not in the backup")
+  perform(edit store, edit told, later)
+
+  tamper(tampering, backup)
+  files = copy Fs.files
+
+  // A vacuum may have nothing to do, so there's always a commit too.
+  expect perform(edit store, edit told, [next, :revise(:silva)]) fails LogError(_)
+  expect Fs.files == files
+}
+
+test "once its log has been tampered with, a run acknowledges nothing and changes no file" (
+  earlier: List<Action>,
+  later: List<Action>,
+  tampering: Tampering,
+  next: Action,
+) {
+  expect_stop(earlier, later, tampering, next)
+}
+
+test "that holds for a backup of just the log's size" {
+  revise_and_vacuum: List<Action> = [:revise(:okafor), :vacuum]
+  expect_stop(revise_and_vacuum, revise_and_vacuum, :overwritten_by_backup, :delete(:okafor))
 }
