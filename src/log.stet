@@ -30,13 +30,14 @@ type Entry = version(Record) | seal(CommitNumber)
 
 Entry is Bytes { is_saved = true }
 
-pub type LogError = not_a_log | damaged(offset: Size) | needs_reopening
+pub type LogError = not_a_log | damaged(offset: Size) | changed | needs_reopening
 
 pub LogError is Shown {
   fn text(self) -> LogLine {
     match self {
       :not_a_log => "reports.log isn't a store of reports"
       :damaged(offset) => "reports.log is damaged at byte {offset}"
+      :changed => "reports.log was moved, replaced or changed while the store was open"
       :needs_reopening => "the store has to be reopened, since a write to it failed"
     }
   }
@@ -99,7 +100,8 @@ pub fn Log.open(take folder: io.Folder, buffer_size: Size) -> (Log, Index) {
 
   if not folder.exists(log_name) {
     remove_draft(folder)
-    _ = Writer.draft(folder, buffer_size).publish(folder, 0)
+    _ = Writer.draft(folder, buffer_size).finish(0)
+    folder.rename(draft_name, log_name)
   }
 
   folder.sync()  // The run that gave the log its name may have been killed before it synced that.
@@ -122,11 +124,10 @@ fn Writer.draft(folder: io.Folder, buffer_size: Size) -> Writer {
   Writer { file, buffer_size }
 }
 
-// Puts a draft in the log's place, in one step, and returns where its committed bytes end.
-fn Writer.publish(take self, folder: io.Folder, last_commit: CommitNumber) -> Size {
+// Makes a draft ready to take the log's place, and returns where its committed bytes end.
+fn Writer.finish(take self, last_commit: CommitNumber) -> Size {
   @seal(last_commit)
   (take @file).close()
-  folder.rename(draft_name, log_name)
   @written_size
 }
 
@@ -212,6 +213,8 @@ fn replay(file: io.File, end: Size) -> (Index, CommitNumber) {
   (index, newest)
 }
 
+fn encode(entry: Entry) -> List<u8> { frame.wrap(bytes.encode(entry)) }
+
 fn decode(framed: [u8]) -> Entry? { bytes.try_decode<Entry>(try frame.unwrap(framed)) }
 
 fn Record.version_at(self, place: Place) -> Version {
@@ -232,6 +235,18 @@ pub fn Log.read(self, name: Str, version: Version) -> Record {
   some(:version(record)) = decode(framed) else fail damage
   if record.name != name or record.version_at(version.place) != version { fail damage }
   record
+}
+
+// Fails unless the log still has its name, and ends as this run left it. Otherwise a commit would
+// be lost or ruin a backup that's been restored, and a rewrite would replace that backup.
+fn Log.check_in_place(self) {
+  named = @folder.stat(log_name) else fail LogError.changed
+  (end, seal) = (@writer.written_size, encode(:seal(@last_commit)))
+  is_in_place = named.is_same_file(@writer.file.stat())
+    and named.size == end + mark_size
+    and @writer.file.read_exact(end - seal.size, seal.size) == seal
+
+  if not is_in_place { fail LogError.changed }
 }
 
 // Once a commit or a rewrite has failed, every later one is refused before it writes.
@@ -277,10 +292,12 @@ pub fn Log.commit(edit self, changes: Map<Text, Text?>) -> Map<Text, Version> {
     after io.File.write_at(_, _, _) returned _ { io.File.sync returned _ }
   }
 
+  claim before io.File.write_at(_, _, _) { Log.check_in_place returned _ }
   claim stops_at_failure(self, old self, fails)
 
   if @has_failed { fail LogError.needs_reopening }
   @has_failed = true
+  @check_in_place()
 
   commit = @last_commit + 1
   var versions = Map<Text, Version>()
@@ -300,6 +317,12 @@ pub fn Log.commit(edit self, changes: Map<Text, Text?>) -> Map<Text, Version> {
 // read.
 pub fn Log.rewrite(edit self, take kept: Index) -> Index {
   claim @last_commit == old @last_commit
+
+  // Copying takes a while, so the log is checked after that.
+  claim before io.Folder.rename(_, _, _) {
+    after io.File.write_at(_, _, _) returned _ { Log.check_in_place returned _ }
+  }
+
   claim stops_at_failure(self, old self, fails)
   claim if succeeds {
     every name: Text { are_alike(result.history(name), (old kept).history(name)) }
@@ -324,7 +347,10 @@ pub fn Log.rewrite(edit self, take kept: Index) -> Index {
 fn Log.save_copy(self, edit kept: Index) -> Size {
   var draft = Writer.draft(@folder, @writer.buffer_size)
   kept.relocate((name, version) => draft.add(:version(@read(name, version))))
-  draft.publish(@folder, @last_commit)
+  end = draft.finish(@last_commit)
+  @check_in_place()
+  @folder.rename(draft_name, log_name)
+  end
 }
 
 fn Writer.add_version(edit self, take record: Record) -> Version {
@@ -332,7 +358,7 @@ fn Writer.add_version(edit self, take record: Record) -> Version {
 }
 
 fn Writer.add(edit self, entry: Entry) -> Place {
-  framed = frame.wrap(bytes.encode(entry))
+  framed = encode(entry)
   place = Place { offset: @written_size + @unwritten.size, size: framed.size }
   @unwritten.extend(framed)
   if @unwritten.size >= @buffer_size { @flush() }

@@ -198,7 +198,14 @@ pub type Outcome = committed | conflict(name: Text)
 
 // Ends the transaction, and saves all of its changes durably, or none of them.
 pub fn Store.commit(edit self, transaction: Str) -> Outcome {
-  claim never uses files except [io.File.write_at, io.File.sync]
+  claim never uses files except [
+    io.Folder.stat,
+    io.File.stat,
+    io.File.read_exact,
+    io.File.write_at,
+    io.File.sync,
+  ]
+
   claim fails == (not (old @transactions).has(transaction) or Log.commit failed _)
   claim not @transactions.has(transaction) and others_are_kept(self, old self, transaction)
 
@@ -321,6 +328,8 @@ pub fn Store.vacuum(edit self) -> Int {
     io.Folder.open_to_write,
     io.Folder.remove,
     io.Folder.rename,
+    io.Folder.stat,
+    io.File.stat,
     io.File.read_exact,
     io.File.write_at,
     io.File.sync,
