@@ -135,6 +135,13 @@ test "a store can't be open twice" {
   expect Store.open("club") fails InUse {}
 }
 
+test "nor through a copy of its folder that was made with hard links" {
+  _store = Store.open("club")
+  io.make_folders("copy")
+  file_details.make_hard_link("club/reports.log", "copy/reports.log")
+  expect Store.open("copy") fails InUse {}
+}
+
 fn log_size() -> Int { Fs.files["club/reports.log"].size }
 
 test "an old reader keeps its view through many vacuums, and the file doesn't grow" {
