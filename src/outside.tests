@@ -3,7 +3,7 @@ import file_details
 import io
 import system { FakeDisk }
 import ./log { LogError }
-import ./store { Store }
+import ./store { InUse, Store }
 
 with Fs, Disk, FileInfo, FileControl = FakeDisk.new()
 
@@ -136,4 +136,32 @@ test "once its log has been tampered with, a run acknowledges nothing and change
 test "that holds for a backup of just the log's size" {
   revise_and_vacuum: List<Action> = [:revise(:okafor), :vacuum]
   expect_stop(revise_and_vacuum, revise_and_vacuum, :overwritten_by_backup, :delete(:okafor))
+}
+
+type Route = same_path | link_to_folder | moved_folder | hard_link_to_log
+
+test "a second run is kept out, however it reaches the log and whatever the first has done" (
+  route: Route,
+  earlier: List<Action>,
+) {
+  var store = Store.open("club"), told = Reports()
+  perform(edit store, edit told, earlier)
+  match route {
+    :same_path => {}
+    :link_to_folder => file_details.make_symlink("club", "second")
+    :moved_folder => io.rename("club", "second")
+    :hard_link_to_log => {
+      io.make_folders("second")
+      file_details.make_hard_link(log_path, "second/reports.log")
+    }
+  }
+
+  second: Path = if route is :same_path { "club" } else { "second" }
+  files = copy Fs.files
+  expect Store.open(second) fails InUse {}
+  expect Fs.files == files
+
+  commit(edit store, edit told, "ito", "brave")
+  _ = take store
+  expect reports_in(second) == told
 }
