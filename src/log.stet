@@ -43,6 +43,12 @@ pub LogError is Shown {
   }
 }
 
+pub data InUse {}
+
+pub InUse is Shown {
+  fn text(self) -> LogLine { "the store is in use by another run" }
+}
+
 pub program_only type Log {
   // It's kept open, since its path may come to lead to another store. It follows no links.
   folder: io.Folder,
@@ -96,6 +102,7 @@ pub fn Log.open(take folder: io.Folder, buffer_size: Size) -> (Log, Index) {
     io.File.write_at,
     io.File.sync,
     io.File.close,
+    io.File.lock,
   ]
 
   if not folder.exists(log_name) {
@@ -105,7 +112,7 @@ pub fn Log.open(take folder: io.Folder, buffer_size: Size) -> (Log, Index) {
   }
 
   folder.sync()  // The run that gave the log its name may have been killed before it synced that.
-  file = folder.open_to_write(log_name, create: false)
+  file = open_locked(folder)
   end = committed_end(file)
   (index, last_commit) = replay(file, end)
 
@@ -116,6 +123,13 @@ pub fn Log.open(take folder: io.Folder, buffer_size: Size) -> (Log, Index) {
   file.resize(end + mark_size)
   set_mark(file, end)
   (Log { folder, writer: Writer { file, buffer_size, written_size: end }, last_commit }, index)
+}
+
+// The folder's lock isn't enough, since a hard link in another folder can lead to the same file.
+fn open_locked(folder: io.Folder) -> io.File {
+  file = folder.open_to_write(log_name, create: false)
+  file.lock(wait: 0s) catch io.Error { reason: :busy, .. } { fail InUse {} }
+  file
 }
 
 fn Writer.draft(folder: io.Folder, buffer_size: Size) -> Writer {
@@ -337,7 +351,7 @@ pub fn Log.rewrite(edit self, take kept: Index) -> Index {
     fail e
   }
 
-  @writer.file = @folder.open_to_write(log_name, create: false)
+  @writer.file = open_locked(@folder)
   @writer.written_size = end
   @has_failed = false
   kept

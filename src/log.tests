@@ -137,6 +137,7 @@ test "versions that are out of order are damage" {
   }
 
   log.writer.seal(2)
+  _ = take log
   expect saved_records() fails LogError.damaged(_)
 }
 
@@ -144,6 +145,7 @@ test "a seal that's older than a version before it is damage" {
   var log = open_log()
   _ = log.writer.add_version(Record { name: "okafor", commit: 2, text: "quick" })
   log.writer.seal(1)
+  _ = take log
   expect saved_records() fails LogError.damaged(_)
 }
 
@@ -171,6 +173,7 @@ test "after a failed commit, nothing is written until the log is reopened" {
   expect log.commit(one_change("okafor", "quick")) fails io.Error { .. }
   expect log.commit(one_change("silva", "tall")) fails LogError.needs_reopening
   expect log.rewrite(Index.new()) fails LogError.needs_reopening
+  _ = take log
   expect saved_records().is_empty()
 }
 
@@ -190,9 +193,11 @@ test "nor after a rewrite that fails at any point" {
 
   if has_failed {
     expect log.commit(one_change("ito", "brave")) fails LogError.needs_reopening
+    _ = take log
     expect saved_records() == both_commits
   } else {
     _ = log.commit(one_change("ito", "brave"))
+    _ = take log
     expect saved_records() == both_commits + [Record { name: "ito", commit: 3, text: "brave" }]
   }
 }

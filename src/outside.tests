@@ -2,8 +2,8 @@
 import file_details
 import io
 import system { FakeDisk }
-import ./log { LogError }
-import ./store { InUse, Store }
+import ./log { InUse, LogError }
+import ./store { Store }
 
 with Fs, Disk, FileInfo, FileControl = FakeDisk.new()
 
@@ -157,9 +157,9 @@ test "a second run is kept out, however it reaches the log and whatever the firs
   }
 
   second: Path = if route is :same_path { "club" } else { "second" }
-  files = copy Fs.files
+  contents = io.read("{second}/reports.log")
   expect Store.open(second) fails InUse {}
-  expect Fs.files == files
+  expect io.list_names(second) == ["reports.log"] and io.read("{second}/reports.log") == contents
 
   commit(edit store, edit told, "ito", "brave")
   _ = take store

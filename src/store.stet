@@ -5,7 +5,7 @@
 import io
 import ./chain { CommitNumber, Snapshots, Version, seen }
 import ./index { Index, has_no_repeats }
-import ./log { Log, default_buffer_size }
+import ./log { InUse, Log, default_buffer_size }
 
 // `changes` has each report's latest text, or none if it was deleted. They're in the order that the
 // reports were first changed.
@@ -20,12 +20,6 @@ pub Misuse is Shown {
       :not_open(transaction) => "transaction {transaction} isn't open"
     }
   }
-}
-
-pub type InUse {}
-
-pub InUse is Shown {
-  fn text(self) -> LogLine { "the store is in use by another run" }
 }
 
 pub program_only type Store {
@@ -334,6 +328,7 @@ pub fn Store.vacuum(edit self) -> Int {
     io.File.write_at,
     io.File.sync,
     io.File.close,
+    io.File.lock,
   ]
 
   // Each open transaction finds the same commits' versions, and meets the same conflicts.
