@@ -201,3 +201,14 @@ test "nor after a rewrite that fails at any point" {
     expect saved_records() == both_commits + [Record { name: "ito", commit: 3, text: "brave" }]
   }
 }
+
+test "a draft isn't thrown away once a damaged log has been moved aside" {
+  _ = commit_twice()
+  copied = io.read(path)
+  Fs.write_file("club/reports.draft", copied)
+  io.rename(path, "club/reports.damaged")
+
+  expect open_log() fails LogError(_)
+  expect io.list_names("club") == ["reports.damaged", "reports.draft"]
+  expect io.read("club/reports.draft") == copied
+}
