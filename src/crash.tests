@@ -2,7 +2,7 @@
 import io
 import system { FakeDisk }
 import ./frame
-import ./log { default_buffer_size }
+import ./log { LogError, default_buffer_size }
 import ./store { Store }
 
 with Fs, Disk, FileInfo, FileControl = FakeDisk.new()
@@ -208,4 +208,36 @@ test "nor does a write or a sync that fails" {
   Disk.failing_changes = []
   if each(false, true) { Disk.drop_cache() }
   expect_recovery(acknowledged)
+}
+
+// Returns true if any file in the store's folder has some of a report.
+fn has_report_on_disk() -> Bool {
+  io.list_names("club").any(name => io.read("club/{name}").contains("okafor"))
+}
+
+type Loss = deleted | emptied | zeroed
+
+// Wherever the work stopped, a draft may be all that's left of the reports.
+test "a store that has lost its log isn't passed off as new while any report is left" {
+  io.make_folders("club")
+  Disk.power_loss_after = each(0..=work_changes)
+  _ = work(each(buffer_sizes))
+  Disk.restart(each(0..4))
+
+  loss = each(Loss.all)
+  match loss {
+    :deleted => io.remove("club/reports.log")
+    :emptied => io.save("club/reports.log", "")
+    :zeroed => io.save("club/reports.log", List.filled(4096, u8(0)))
+  }
+
+  if loss is :deleted and not has_report_on_disk() { return }
+
+  files = folder_contents()
+  expect Store.open("club") fails LogError(_)
+  expect folder_contents() == files
+}
+
+fn folder_contents() -> List<(Text, List<u8>)> {
+  io.list_names("club").map(name => (copy name, io.read("club/{name}")))
 }
