@@ -30,12 +30,13 @@ type Entry = version(Record) | seal(CommitNumber)
 
 Entry is Bytes { is_saved = true }
 
-pub type LogError = not_a_log | damaged(offset: Size) | changed | needs_reopening
+pub type LogError = not_a_log | only_a_draft | damaged(offset: Size) | changed | needs_reopening
 
 pub LogError is Shown {
   fn text(self) -> LogLine {
     match self {
       :not_a_log => "reports.log isn't a store of reports"
+      :only_a_draft => "reports.log is missing, and reports.draft may have some of its reports"
       :damaged(offset) => "reports.log is damaged at byte {offset}"
       :changed => "reports.log was moved, replaced or changed while the store was open"
       :needs_reopening => "the store has to be reopened, since a write to it failed"
@@ -79,8 +80,8 @@ spec fn may_change() -> Bool {
 }
 
 // Opens the log in a folder, and creates it if there's none. Returns it, and the index of its
-// committed versions. A damaged log is left as it is, and so is its draft, which may have the only
-// good copy of a report.
+// committed versions. If the log is damaged or lost, it's left as it is, and so is its draft, which
+// may have the only good copy of a report.
 pub fn Log.open(take folder: io.Folder, buffer_size: Size) -> (Log, Index) {
   claim if succeeds { result.1.is_within(result.0.last_commit) }
 
@@ -105,11 +106,7 @@ pub fn Log.open(take folder: io.Folder, buffer_size: Size) -> (Log, Index) {
     io.File.lock,
   ]
 
-  if not folder.exists(log_name) {
-    remove_draft(folder)
-    _ = Writer.draft(folder, buffer_size).finish(0)
-    folder.rename(draft_name, log_name)
-  }
+  if not folder.exists(log_name) { create_log(folder, buffer_size) }
 
   folder.sync()  // The run that gave the log its name may have been killed before it synced that.
   file = open_locked(folder)
@@ -123,6 +120,19 @@ pub fn Log.open(take folder: io.Folder, buffer_size: Size) -> (Log, Index) {
   file.resize(end + mark_size)
   set_mark(file, end)
   (Log { folder, writer: Writer { file, buffer_size, written_size: end }, last_commit }, index)
+}
+
+// A crash in here can leave a draft, but none larger than an empty log. One that is larger was a
+// vacuum's, so the store isn't new.
+fn create_log(folder: io.Folder, buffer_size: Size) {
+  empty_size = first_entry + encode(:seal(0)).size + mark_size
+  if folder.stat(draft_name) is some(draft) and draft.size > empty_size {
+    fail LogError.only_a_draft
+  }
+
+  remove_draft(folder)
+  _ = Writer.draft(folder, buffer_size).finish(0)
+  folder.rename(draft_name, log_name)
 }
 
 // The folder's lock isn't enough, since a hard link in another folder can lead to the same file.
