@@ -91,6 +91,29 @@ test "a log that has lost only the copy of its mark gets it back" {
   expect Fs.files[path] == intact
 }
 
+// On some disks, a new block whose sync has failed stays lost however often it's written again.
+test "a commit lasts, even if it's written where an earlier try at restoring the copy failed" {
+  {
+    var log = open_log()
+    _ = log.commit(one_change("okafor", "x".repeat(3985)))
+
+    // A block holds 4,096 bytes, so the mark's copy lies across two.
+    expect 4096 - mark_size < log.writer.written_size < 4096
+
+    log.writer.file.resize(log.writer.written_size)
+    log.writer.file.sync()
+  }
+
+  Disk.failing_changes = [each(0..10)]
+  _ = open_log() catch io.Error(_) {}
+  Disk.failing_changes = []
+
+  var reopened = open_log()
+  _ = reopened.commit(one_change("ito", "brave"))
+  Disk.restart(0)
+  expect saved_records().map(record => copy record.name) == ["okafor", "ito"]
+}
+
 test "a log that has lost its end is reported, even if its mark is damaged too" {
   _ = commit_twice()
   var intact_but_for_mark = copy Fs.files[path]
