@@ -347,6 +347,12 @@ pub fn Log.rewrite(edit self, take kept: Index) -> Index {
     after io.File.write_at(_, _, _) returned _ { Log.check_in_place returned _ }
   }
 
+  // The copy is on the disk before it takes the log's name, and so is the name before this returns.
+  claim before io.Folder.rename(_, _, _, durable) {
+    durable and after io.File.write_at(_, _, _) returned _ { io.File.sync returned _ }
+  }
+
+  claim if succeeds { io.Folder.rename(_, draft_name, log_name) returned _ }
   claim stops_at_failure(self, old self, fails)
   claim if succeeds {
     every name: Text { are_alike(result.history(name), (old kept).history(name)) }
