@@ -82,6 +82,19 @@ pub fn Index.add_all(edit self, versions: Map<Text, Version>) {
   for name, version in versions { _ = @add(name, version) }
 }
 
+// True if each of the `kept` versions is a deletion, the newest, or one that an open snapshot sees.
+pub spec fn keeps_no_unseen_text(
+  kept: [Version],
+  versions: [Version],
+  open: [CommitNumber],
+) -> Bool {
+  every version in kept {
+    version.is_deletion
+      or version == versions.last()
+      or any snapshot in open { seen(versions, snapshot) == version }
+  }
+}
+
 // Returns the index as vacuum should leave it. A report with no versions left is forgotten.
 pub fn Index.pruned(self, open: Snapshots) -> Index {
   claim every name: Text {
@@ -96,6 +109,10 @@ pub fn Index.pruned(self, open: Snapshots) -> Index {
   // No version is made up.
   claim every name: Text {
     every version in result.history(name) { @history(name).has(version) }
+  }
+
+  claim every name: Text {
+    keeps_no_unseen_text(result.history(name), @history(name), open.ascending)
   }
 
   var chains = Map<Text, Chain>()
@@ -113,6 +130,10 @@ pub fn Index.pruned(self, open: Snapshots) -> Index {
               == any version in @history(done) { version.commit > snapshot }
         }
       }
+    }
+
+    invariant every done: Text {
+      keeps_no_unseen_text(history_in(chains, done), @history(done), open.ascending)
     }
 
     kept = chain.pruned(open)

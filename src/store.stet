@@ -365,6 +365,15 @@ fn Store.index_after_vacuum(self) -> Index {
     }
   }
 
+  // No old text stays unless an open transaction sees it.
+  claim every name: Text {
+    every version in result.history(name) {
+      version.is_deletion
+        or version == @index.history(name).last()
+        or any _, work in @transactions { @index.find(name, work.snapshot) == version }
+    }
+  }
+
   @index.pruned(Snapshots.of(@transactions.values().map(work => work.snapshot)))
 }
 
