@@ -1,6 +1,16 @@
 # Notes
 
 ## Open questions
+- **Does the store have to survive a disk that drops a write after syncing it?** It's taken not to. If
+  the file's first block goes back to an older state, so does the mark, and opening cuts off the later
+  commits without a word, against rule 6. Opening could keep whole commits that are past the mark, but
+  a failed sync can leave one there too, so it would have to write them again. Or it could refuse a
+  log with more than one, but a copy that's made during a run can look like that.
+- **Or a power cut that ruins the whole sector that was being written?** It's taken not to. The mark
+  shares its sector with the signature and the first reports, so the store would be refused. Giving
+  the mark and each commit blocks of their own would take a new file format.
+- **Should there be a way to save what's sound in a damaged store?** There's none, so one bad byte,
+  even in a version that nobody can see, means going back to a backup.
 - **Is deleting a report that isn't there a change?** Here every write or delete is one, whatever
   the report held, so it can win or lose a conflict. The other reading would let two overlapping
   transactions both commit when one creates a report and the other deletes it.
@@ -10,8 +20,8 @@
 - **Should a log with a bad mark and no copy of it open?** It doesn't, since it may have lost commits
   (rule 6). Builds from before the mark had a copy leave just such a log if a power cut tears the
   mark. Open it once with the old build, which repairs it. Their other logs open as they are.
-- **Does rule 6 cover a log that's deleted, or replaced by an older copy of itself?** It's taken not
-  to, since nothing in the folder could tell that from a new store or a restored backup.
+- **Does rule 6 cover a log that's deleted, or replaced by an older copy of itself?** Between runs
+  it's taken not to, since that looks just like a new store or a restored backup, unless a draft is left.
 
 ## Rules that must always hold
 1. My transaction sees the store as it stood when I began, plus my own changes, and nothing else.
@@ -30,7 +40,8 @@
   that the loser changed.
 - Only commits that change something get a number, and vacuum never frees one for reuse.
 - A transaction's name can be used again once it has ended. Names are compared byte for byte.
-- A report's text is one line of UTF-8, can't be empty, and loses the whitespace at its ends.
+- A report's text is one line of UTF-8, can't be empty, and loses the ASCII whitespace at its ends.
+  Control characters in a text or a name are stored and printed as they are.
 - Vacuum keeps a deletion while it hides an older text that's kept, or while it's the report's newest
   version and a transaction that began before it is open.
 - Vacuum runs only when a script asks. It needs room for a copy of what it keeps, and rewrites
@@ -38,6 +49,14 @@
 - Vacuum's new file has the permissions of the one that it replaces.
 - A write that fails ends the run. If it was a commit's, that commit is there on reopening whole or
   not at all.
+- A run stays with the store that it opened, even if the folder is renamed or a link to it is changed.
+- If the log is moved, replaced or resized during a run, the next commit or vacuum that would change it
+  fails, and leaves the files alone. So a backup should be restored between runs.
+- The folder may be reached through a link, but a reports.log that's a symbolic link is refused.
+- Folders that share a log by a hard link are one store, open to one run at a time, until a vacuum
+  gives one of them a new file. So `cp -al` doesn't make a backup.
+- A folder with no log isn't made into a new store while it has a draft that's larger than an empty
+  log. If that draft is whole, renaming it to reports.log gives the store as of that vacuum.
 - Opening a store writes to it, even for a script that only reads.
 - A damaged store isn't opened or changed. Only a damaged mark is repaired, since a crash can tear it.
   The log has the mark at both ends, and either one is repaired only if the other is sound.
