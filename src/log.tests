@@ -204,7 +204,9 @@ test "after a failed commit, nothing is written until the log is reopened" {
 test "nor after a rewrite that fails at any point" {
   _ = commit_twice()
   var (log, index) = open_with_index()
-  Disk.failing_calls = [each(0..40)]
+  call_count = 40
+  failing_call = each(0..=call_count)
+  Disk.failing_calls = [failing_call]
   has_failed = {
     _ = log.rewrite(index)
     false
@@ -215,6 +217,7 @@ test "nor after a rewrite that fails at any point" {
   Disk.failing_calls = []
 
   if has_failed {
+    expect failing_call < call_count  // Otherwise, the rewrite has later calls that weren't tried.
     expect log.commit(one_change("ito", "brave")) fails LogError.needs_reopening
     _ = take log
     expect saved_records() == both_commits
