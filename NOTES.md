@@ -1,27 +1,7 @@
 # Notes
 
 ## Open questions
-- **Does the store have to survive a disk that drops a write after syncing it?** It's taken not to. If
-  the file's first block goes back to an older state, so does the mark, and opening cuts off the later
-  commits without a word, against rule 6. Opening could keep whole commits that are past the mark, but
-  a failed sync can leave one there too, so it would have to write them again. Or it could refuse a
-  log with more than one, but a copy that's made during a run can look like that.
-- **Or a power cut that ruins the whole sector that was being written?** It's taken not to. The mark
-  shares its sector with the signature and the first reports, so the store would be refused. Giving
-  the mark and each commit blocks of their own would take a new file format.
-- **Should there be a way to save what's sound in a damaged store?** There's none, so one bad byte,
-  even in a version that nobody can see, means going back to a backup.
-- **Is deleting a report that isn't there a change?** Here every write or delete is one, whatever
-  the report held, so it can win or lose a conflict. The other reading would let two overlapping
-  transactions both commit when one creates a report and the other deletes it.
-- **Is a commit that was cut off before its acknowledgment saved?** No store can tell whether its
-  answer got out, so such a commit is there on reopening either whole or not at all.
-- **Does "killed" include a power cut?** It's taken to, so a commit waits for the disk.
-- **Should a log with a bad mark and no copy of it open?** It doesn't, since it may have lost commits
-  (rule 6). Builds from before the mark had a copy leave just such a log if a power cut tears the
-  mark. Open it once with the old build, which repairs it. Their other logs open as they are.
-- **Does rule 6 cover a log that's deleted, or replaced by an older copy of itself?** Between runs
-  it's taken not to, since that looks just like a new store or a restored backup, unless a draft is left.
+None.
 
 ## Rules that must always hold
 1. My transaction sees the store as it stood when I began, plus my own changes, and nothing else.
@@ -38,6 +18,8 @@
 - Reads never conflict, so two transactions that each read what the other writes may both commit.
 - A conflict is found at the commit, and ends the transaction. It names the first contested report
   that the loser changed.
+- Every write or delete is a change, whatever the report held. So deleting a report that isn't there
+  can win or lose a conflict.
 - Only commits that change something get a number, and vacuum never frees one for reuse.
 - A transaction's name can be used again once it has ended. Names are compared byte for byte.
 - A report's text is one line of UTF-8, can't be empty, and loses the ASCII whitespace at its ends.
@@ -47,6 +29,8 @@
 - Vacuum runs only when a script asks. It needs room for a copy of what it keeps, and rewrites
   nothing if there's nothing to remove.
 - Vacuum's new file has the permissions of the one that it replaces.
+- A kill includes a power cut, so a commit waits for the disk.
+- A commit that's cut off before its acknowledgment is there on reopening whole or not at all.
 - A write that fails ends the run. If it was a commit's, that commit is there on reopening whole or
   not at all.
 - A run stays with the store that it opened, even if the folder is renamed or a link to it is changed.
@@ -60,3 +44,15 @@
 - Opening a store writes to it, even for a script that only reads.
 - A damaged store isn't opened or changed. Only a damaged mark is repaired, since a crash can tear it.
   The log has the mark at both ends, and either one is repaired only if the other is sound.
+- A log with a bad mark and no copy of it is refused, since it may have lost commits. Builds from before
+  the mark had a copy leave such a log if a power cut tears the mark, and the old build repairs it.
+
+### Limits
+- The store trusts a disk to keep what it has synced. If the file's first block goes back to an older
+  state, so does the mark, and opening cuts off the later commits without a word.
+- It trusts a disk to harm only the bytes being written. If a power cut ruins the whole sector that
+  has the mark, the store is refused as damaged.
+- A damaged store can't be salvaged. One bad byte, even in a version that nobody can see, means going
+  back to a backup.
+- Rule 6 doesn't cover a log that's deleted between runs and leaves no draft, or that's replaced by an
+  older copy of itself. Those look just like a new store and a restored backup.
