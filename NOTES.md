@@ -4,15 +4,19 @@
 None.
 
 ## Rules that must always hold
-1. My transaction sees the store as it stood when I began, plus my own changes, and nothing else.
+1. My transaction sees the store as it stood when I began, plus my own changes, and nothing else. If I
+   began it at a point, it sees the store as it stood there, and can change nothing.
 2. If two of us overlap and change the same report, the first to commit wins, and the other saves
    nothing. Nobody is refused for any other overlap.
-3. Vacuum changes nothing that anyone can see, however old their transaction is, nor who wins a
-   conflict.
+3. Vacuum changes nothing that a transaction or a pin sees, however old it is, nor who wins a conflict.
 4. Once I'm told that my work is committed, it survives a kill at any moment, even during vacuum or
    recovery.
 5. Work that wasn't committed leaves no trace, and no commit is ever saved in part.
 6. A damaged file is reported. It's never passed off as a report, or as an older state of the store.
+7. Until I unpin it, a pin shows exactly the reports as they stood at its commit, through any commits,
+   vacuums, restarts and kills.
+8. An earlier commit is shown exactly as it was, or refused. It's never shown with a version missing.
+9. A restore obeys the same conflict rule as any write or delete.
 
 ## Other rules
 - Reads never conflict, so two transactions that each read what the other writes may both commit.
@@ -25,7 +29,18 @@ None.
 - A report's text is one line of UTF-8, can't be empty, and loses the ASCII whitespace at its ends.
   Control characters in a text or a name are stored and printed as they are.
 - Vacuum keeps a deletion while it hides an older text that's kept, or while it's the report's newest
-  version and a transaction that began before it is open.
+  version and a transaction that began before it is open and isn't read-only.
+- A vacuum that removes something puts every commit before the then last one out of reach, in later
+  runs too, and in stores from before there were pins. Such a commit can be used only while a pin is at
+  it. An open transaction that sees it carries on, but doesn't keep it in reach, even for itself.
+- A transaction that's begun at a point is read-only, even if that's the last commit. A `restore` in it
+  is a mistake even if there's nothing to put back.
+- A point that's all ASCII digits is a number, and may have leading zeros. Any other word, such as `-1`,
+  is a pin's name.
+- Pinning and unpinning take no commit number, conflict with nothing, and are on the disk before they're
+  answered. One that's cut off or fails happens wholly or not at all.
+- A restore copies the old texts into the transaction, so unpinning or vacuuming can't disturb it. It
+  leaves alone a report that doesn't differ, which then can't lose it a conflict.
 - Vacuum runs only when a script asks. It needs room for a copy of what it keeps, and rewrites
   nothing if there's nothing to remove.
 - Vacuum's new file has the permissions of the one that it replaces.
@@ -34,7 +49,7 @@ None.
 - A write that fails ends the run. If it was a commit's, that commit is there on reopening whole or
   not at all.
 - A run stays with the store that it opened, even if the folder is renamed or a link to it is changed.
-- If the log is moved, replaced or resized during a run, the next commit or vacuum that would change it
+- If the log is moved, replaced or resized during a run, the next step that would change it
   fails, and leaves the files alone. So a backup should be restored between runs.
 - The folder may be reached through a link, but a reports.log that's a symbolic link is refused.
 - Folders that share a log by a hard link are one store, open to one run at a time, until a vacuum
@@ -42,7 +57,10 @@ None.
 - A folder with no log isn't made into a new store while it has a draft that's larger than an empty
   log. If that draft is whole, renaming it to reports.log gives the store as of that vacuum.
 - Opening a store writes to it, even for a script that only reads.
-- A damaged store isn't opened or changed. Only a damaged mark is repaired, since a crash can tear it.
+- A build from before there were pins refuses a store as damaged while its log records a pin or an
+  unpinning.
+- A damaged store isn't opened or changed, and a damaged pin is damage like any other.
+  Only a damaged mark is repaired, since a crash can tear it.
   The log has the mark at both ends, and either one is repaired only if the other is sound.
 - A log with a bad mark and no copy of it is refused, since it may have lost commits. Builds from before
   the mark had a copy leave such a log if a power cut tears the mark, and the old build repairs it.
