@@ -10,6 +10,9 @@
 // A crash can tear the mark as it moves, so a commit writes the new mark after its seal as well.
 // The next commit overwrites that copy. So a log that has lost its last commits doesn't end with
 // one, and can't be mistaken for an older log whose mark was torn.
+//
+// A new log's first seal is 0, and a vacuum's copy has just one, for what was then the last commit.
+// So the first seal is the horizon, even in a log from before anything asked for that.
 import bytes { Bytes }
 import io
 import ./chain { CommitNumber, Place, Version, are_alike }
@@ -55,9 +58,12 @@ pub program_only type Log {
   folder: io.Folder,
   writer: Writer,
   pub readonly last_commit: CommitNumber,
+  // A vacuum may have removed versions that were seen before this commit, but none from here on.
+  pub readonly horizon: CommitNumber,
   // After a failed write, only recovery can tell what the file holds.
   has_failed: Bool = false,
 }
+  claim @horizon <= @last_commit
 
 // Adds entries to the log's file, or to a draft.
 type Writer {
@@ -111,7 +117,7 @@ pub fn Log.open(take folder: io.Folder, buffer_size: Size) -> (Log, Index) {
   folder.sync()  // The run that gave the log its name may have been killed before it synced that.
   file = open_locked(folder)
   end = committed_end(file)
-  (index, last_commit) = replay(file, end)
+  Contents { index, last_commit, horizon } = replay(file, end)
 
   remove_draft(folder)
   if not ends_with_mark(file, end) { restore_copy_of_mark(file, end) }
@@ -119,7 +125,8 @@ pub fn Log.open(take folder: io.Folder, buffer_size: Size) -> (Log, Index) {
   // The size and the mark that were read may not have reached the disk, so they're written again.
   file.resize(end + mark_size)
   set_mark(file, end)
-  (Log { folder, writer: Writer { file, buffer_size, written_size: end }, last_commit }, index)
+  writer = Writer { file, buffer_size, written_size: end }
+  (Log { folder, writer, last_commit, horizon }, index)
 }
 
 // A crash in here can leave a draft, but none larger than an empty log. One that is larger was a
@@ -206,12 +213,16 @@ fn set_mark(file: io.File, end: Size) {
   file.sync()
 }
 
-// Reads the entries up to `end`, and returns their index and the number of the last commit.
-fn replay(file: io.File, end: Size) -> (Index, CommitNumber) {
-  claim if succeeds { result.0.is_within(result.1) }
+data Contents { index: Index, last_commit: CommitNumber, horizon: CommitNumber }
+
+// Reads the entries up to `end`.
+fn replay(file: io.File, end: Size) -> Contents {
+  claim if succeeds { result.index.is_within(result.last_commit) }
+  claim if succeeds { result.horizon <= result.last_commit }
 
   var reader = file.reader(at: first_entry), offset: Size = first_entry
   var index = Index.new(), newest: CommitNumber = 0, is_sealed = false
+  var first_seal: CommitNumber? = none
   while offset < end {
     damage = LogError.damaged(offset)
     _ = reader.fill(frame.header_size)
@@ -226,6 +237,7 @@ fn replay(file: io.File, end: Size) -> (Index, CommitNumber) {
       :seal(commit) => {
         if commit < newest { fail damage }
         (newest, is_sealed) = (commit, true)
+        if first_seal is none { first_seal = commit }
       }
     }
 
@@ -234,7 +246,7 @@ fn replay(file: io.File, end: Size) -> (Index, CommitNumber) {
   }
 
   if not is_sealed { fail LogError.damaged(end) }
-  (index, newest)
+  Contents { index, last_commit: newest, horizon: first_seal else panic("the log has a seal") }
 }
 
 fn encode(entry: Entry) -> List<u8> { frame.wrap(bytes.encode(entry)) }
@@ -293,6 +305,7 @@ spec fn was_added(name: Str, text: Text?, version: Version) -> Bool {
 // After a failure, the next `open` finds all of them or none.
 pub fn Log.commit(edit self, changes: Map<Text, Text?>) -> Map<Text, Version> {
   claim @last_commit == old @last_commit + if succeeds { 1 } else { 0 }
+  claim @horizon == old @horizon
   claim if succeeds {
     every name, version in result { changes.has(name) and version.commit == @last_commit }
   }
@@ -341,6 +354,7 @@ pub fn Log.commit(edit self, changes: Map<Text, Text?>) -> Map<Text, Version> {
 // read.
 pub fn Log.rewrite(edit self, take kept: Index) -> Index {
   claim @last_commit == old @last_commit
+  claim @horizon == if succeeds { @last_commit } else { old @horizon }
 
   // Copying takes a while, so the log is checked after that.
   claim before io.Folder.rename(_, _, _) {
@@ -369,6 +383,7 @@ pub fn Log.rewrite(edit self, take kept: Index) -> Index {
 
   @writer.file = open_locked(@folder)
   @writer.written_size = end
+  @horizon = @last_commit
   @has_failed = false
   kept
 }

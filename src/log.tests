@@ -1,3 +1,4 @@
+import codec
 import system { FakeDisk }
 
 with Fs, Disk, FileInfo, FileControl = FakeDisk.new()
@@ -237,4 +238,41 @@ test "a draft isn't thrown away once a damaged log has been moved aside" {
   expect open_log() fails LogError(_)
   expect io.list_names("club") == ["reports.damaged", "reports.draft"]
   expect io.read("club/reports.draft") == copied
+}
+
+test "a rewrite moves the horizon to the last commit, and it stays there" {
+  _ = commit_twice()
+  var (log, index) = open_with_index()
+  expect log.horizon == 0
+
+  _ = log.rewrite(index)
+  _ = log.commit(one_change("ito", "brave"))
+  expect log.horizon == 2
+  Disk.restart(0)
+  expect open_log().horizon == 2
+}
+
+// A build from before there was a horizon wrote these. Each has had three commits, and the second
+// had a vacuum before the last of them.
+const old_log: List<Text> = [
+  "73636f7574207265706f72747320310a0b138ecf0800000000000000cd00000000000000733a9be3040000000000",
+  "0000c1f00e0090a3ba641800000000000000c1e6e883df30b7e3d8f3466f6b61666f720145717569636b70b9f011",
+  "0400000000000000c1f00e01d0db347d1700000000000000c1e6e883df30b7e3d8f3466f6b61666f720244736c6f",
+  "77844aa0020400000000000000c1f00e022114218c1600000000000000c1e6e883df30b7e3d8f34573696c766103",
+  "4474616c6c87c9cbf00400000000000000c1f00e030b138ecf0800000000000000cd00000000000000",
+]
+
+const old_vacuumed_log: List<Text> = [
+  "73636f7574207265706f72747320310a545a93f408000000000000008900000000000000d0db347d170000000000",
+  "0000c1e6e883df30b7e3d8f3466f6b61666f720244736c6f77844aa0020400000000000000c1f00e022114218c16",
+  "00000000000000c1e6e883df30b7e3d8f34573696c7661034474616c6c87c9cbf00400000000000000c1f00e0354",
+  "5a93f408000000000000008900000000000000",
+]
+
+test "a log from an earlier build has its horizon at its last vacuum" {
+  (hex, horizon) = each((old_log, 0), (old_vacuumed_log, 2))
+  io.make_folders("club")
+  Fs.write_file(path, codec.from_hex(hex.join("")) else panic("it's hex"))
+  expect saved_records().last() == Record { name: "silva", commit: 3, text: "tall" }
+  expect open_log().horizon == horizon
 }
