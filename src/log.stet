@@ -1,11 +1,11 @@
-// The file that holds every version:
+// The file that holds every version and every pin:
 //
-//   signature | mark | version … seal | version … seal | … | copy of the mark
+//   signature | mark | version … seal | pin | version … seal | unpin | … | copy of the mark
 //
 // All but the signature are frames. A commit adds its versions and a seal, and syncs them. Only
 // then does it move the mark, which says where the committed bytes end. So whatever is past the
 // mark was never acknowledged and can be cut off, while a bad frame before it is damage and not a
-// crash.
+// crash. A pin or an unpinning is added in the same way, but it's one frame and has no seal.
 //
 // A crash can tear the mark as it moves, so a commit writes the new mark after its seal as well.
 // The next commit overwrites that copy. So a log that has lost its last commits doesn't end with
@@ -28,8 +28,14 @@ pub const default_buffer_size = 1 << 20
 // A version as it's saved. A deletion has no text.
 pub data Record { name: Text, commit: CommitNumber, text: Text? }
 
-// A seal ends a whole commit, and has its number.
-type Entry = version(Record) | seal(CommitNumber)
+// Each pin's name, and the commit that it's at.
+pub type Pins = Map<Text, CommitNumber>
+
+type Entry =
+  | version(Record)
+  | seal(CommitNumber)  // ends a whole commit, and has its number
+  | pin(name: Text, commit: CommitNumber)
+  | unpin(name: Text)
 
 Entry is Bytes { is_saved = true }
 
@@ -60,10 +66,14 @@ pub program_only type Log {
   pub readonly last_commit: CommitNumber,
   // A vacuum may have removed versions that were seen before this commit, but none from here on.
   pub readonly horizon: CommitNumber,
+  pub readonly pins: Pins,
+  // Where the last commit's seal ends. Only pins and unpinnings come after it.
+  seal_end: Size,
   // After a failed write, only recovery can tell what the file holds.
   has_failed: Bool = false,
 }
   claim @horizon <= @last_commit
+  claim every _, commit in @pins { commit <= @last_commit }
 
 // Adds entries to the log's file, or to a draft.
 type Writer {
@@ -117,7 +127,7 @@ pub fn Log.open(take folder: io.Folder, buffer_size: Size) -> (Log, Index) {
   folder.sync()  // The run that gave the log its name may have been killed before it synced that.
   file = open_locked(folder)
   end = committed_end(file)
-  Contents { index, last_commit, horizon } = replay(file, end)
+  Contents { index, last_commit, horizon, pins, seal_end } = replay(file, end)
 
   remove_draft(folder)
   if not ends_with_mark(file, end) { restore_copy_of_mark(file, end) }
@@ -126,7 +136,7 @@ pub fn Log.open(take folder: io.Folder, buffer_size: Size) -> (Log, Index) {
   file.resize(end + mark_size)
   set_mark(file, end)
   writer = Writer { file, buffer_size, written_size: end }
-  (Log { folder, writer, last_commit, horizon }, index)
+  (Log { folder, writer, last_commit, horizon, pins, seal_end }, index)
 }
 
 // A crash in here can leave a draft, but none larger than an empty log. One that is larger was a
@@ -138,7 +148,7 @@ fn create_log(folder: io.Folder, buffer_size: Size) {
   }
 
   remove_draft(folder)
-  _ = Writer.draft(folder, buffer_size).finish(0)
+  _ = Writer.draft(folder, buffer_size).finish(0, Pins())
   folder.rename(draft_name, log_name)
 }
 
@@ -155,11 +165,13 @@ fn Writer.draft(folder: io.Folder, buffer_size: Size) -> Writer {
   Writer { file, buffer_size }
 }
 
-// Makes a draft ready to take the log's place, and returns where its committed bytes end.
-fn Writer.finish(take self, last_commit: CommitNumber) -> Size {
-  @seal(last_commit)
+// Makes a draft ready to take the log's place. Returns where its seal and its committed bytes end.
+fn Writer.finish(take self, last_commit: CommitNumber, pins: Pins) -> (Size, Size) {
+  seal = @add(:seal(last_commit))
+  for name, commit in pins { _ = @add(:pin(name, commit)) }
+  @save()
   (take @file).close()
-  @written_size
+  (seal.offset + seal.size, @written_size)
 }
 
 // Returns where the committed bytes end.
@@ -213,16 +225,25 @@ fn set_mark(file: io.File, end: Size) {
   file.sync()
 }
 
-data Contents { index: Index, last_commit: CommitNumber, horizon: CommitNumber }
+data Contents {
+  index: Index,
+  last_commit: CommitNumber,
+  horizon: CommitNumber,
+  pins: Pins,
+  seal_end: Size,
+}
 
 // Reads the entries up to `end`.
 fn replay(file: io.File, end: Size) -> Contents {
   claim if succeeds { result.index.is_within(result.last_commit) }
   claim if succeeds { result.horizon <= result.last_commit }
+  claim if succeeds {
+    every _, commit in result.pins { commit <= result.last_commit }
+  }
 
   var reader = file.reader(at: first_entry), offset: Size = first_entry
   var index = Index.new(), newest: CommitNumber = 0, is_sealed = false
-  var first_seal: CommitNumber? = none
+  var first_seal: CommitNumber? = none, seal_end: Size = 0, pins = Pins()
   while offset < end {
     damage = LogError.damaged(offset)
     _ = reader.fill(frame.header_size)
@@ -236,9 +257,14 @@ fn replay(file: io.File, end: Size) -> Contents {
       }
       :seal(commit) => {
         if commit < newest { fail damage }
-        (newest, is_sealed) = (commit, true)
+        (newest, is_sealed, seal_end) = (commit, true, offset + size)
         if first_seal is none { first_seal = commit }
       }
+      :pin(name, commit) => {
+        if commit > newest or pins.has(name) { fail damage }
+        pins[name] = commit
+      }
+      :unpin(name) => if pins.swap_remove(name) is none { fail damage }
     }
 
     reader.skip(size)
@@ -246,7 +272,8 @@ fn replay(file: io.File, end: Size) -> Contents {
   }
 
   if not is_sealed { fail LogError.damaged(end) }
-  Contents { index, last_commit: newest, horizon: first_seal else panic("the log has a seal") }
+  horizon = first_seal else panic("the log has a seal")
+  Contents { index, last_commit: newest, horizon, pins, seal_end }
 }
 
 fn encode(entry: Entry) -> List<u8> { frame.wrap(bytes.encode(entry)) }
@@ -274,18 +301,19 @@ pub fn Log.read(self, name: Str, version: Version) -> Record {
 }
 
 // Fails unless the log still has its name, and ends as this run left it. Otherwise a commit would
-// be lost or ruin a backup that's been restored, and a rewrite would replace that backup.
+// be lost or ruin a backup that's been restored, and a rewrite would replace that backup. Pins can
+// bring the log back to the size that it had before a vacuum, but its seal is then somewhere else.
 fn Log.check_in_place(self) {
   named = @folder.stat(log_name) else fail LogError.changed
   (end, seal) = (@writer.written_size, encode(:seal(@last_commit)))
   is_in_place = named.is_same_file(@writer.file.stat())
     and named.size == end + mark_size
-    and @writer.file.read_exact(end - seal.size, seal.size) == seal
+    and @writer.file.read_exact(@seal_end - seal.size, seal.size) == seal
 
   if not is_in_place { fail LogError.changed }
 }
 
-// Once a commit or a rewrite has failed, every later one is refused before it writes.
+// Once a change to the log has failed, every later one is refused before it writes.
 spec fn stops_at_failure(now: Log, was: Log, is_failure: Bool) -> Bool {
   now.has_failed == is_failure
     and (not was.has_failed or (is_failure and not io.File.write_at called))
@@ -305,7 +333,7 @@ spec fn was_added(name: Str, text: Text?, version: Version) -> Bool {
 // After a failure, the next `open` finds all of them or none.
 pub fn Log.commit(edit self, changes: Map<Text, Text?>) -> Map<Text, Version> {
   claim @last_commit == old @last_commit + if succeeds { 1 } else { 0 }
-  claim @horizon == old @horizon
+  claim @horizon == old @horizon and identical(@pins, old @pins)
   claim if succeeds {
     every name, version in result { changes.has(name) and version.commit == @last_commit }
   }
@@ -345,15 +373,41 @@ pub fn Log.commit(edit self, changes: Map<Text, Text?>) -> Map<Text, Version> {
   @writer.seal(commit)
 
   @last_commit = commit
+  @seal_end = @writer.written_size
   @has_failed = false
   versions
 }
 
-// Replaces the log with one that has only the versions in `kept`, and returns them in their new
-// places. A crash leaves the old log or the new one. After a failure, the old places can still be
-// read.
+// Saves a new pin durably. After a failure, the next `open` may or may not find it.
+pub fn Log.pin(edit self, name: Str, commit: CommitNumber) {
+  require not @pins.has(name) and commit <= @last_commit
+
+  @save_alone(:pin(name, commit))
+  @pins[name] = commit
+}
+
+// Drops a pin durably. After a failure, the next `open` may or may not find it.
+pub fn Log.unpin(edit self, name: Str) {
+  require @pins.has(name)
+
+  @save_alone(:unpin(name))
+  @pins.swap_remove(name)
+}
+
+fn Log.save_alone(edit self, entry: Entry) {
+  if @has_failed { fail LogError.needs_reopening }
+  @has_failed = true
+  @check_in_place()
+  _ = @writer.add(entry)
+  @writer.save()
+  @has_failed = false
+}
+
+// Replaces the log with one that has only the pins and the versions in `kept`, and returns those
+// versions in their new places. A crash leaves the old log or the new one. After a failure, the old
+// places can still be read.
 pub fn Log.rewrite(edit self, take kept: Index) -> Index {
-  claim @last_commit == old @last_commit
+  claim @last_commit == old @last_commit and identical(@pins, old @pins)
   claim @horizon == if succeeds { @last_commit } else { old @horizon }
 
   // Copying takes a while, so the log is checked after that.
@@ -375,7 +429,7 @@ pub fn Log.rewrite(edit self, take kept: Index) -> Index {
   if @has_failed { fail LogError.needs_reopening }
   @has_failed = true
 
-  end = @save_copy(edit kept) catch e {
+  (seal_end, end) = @save_copy(edit kept) catch e {
     // The draft may be what filled the disk. If it can't be removed now, the next `open` does that.
     remove_draft(@folder) catch _ {}
     fail e
@@ -383,19 +437,20 @@ pub fn Log.rewrite(edit self, take kept: Index) -> Index {
 
   @writer.file = open_locked(@folder)
   @writer.written_size = end
+  @seal_end = seal_end
   @horizon = @last_commit
   @has_failed = false
   kept
 }
 
-// Returns where the copy's committed bytes end.
-fn Log.save_copy(self, edit kept: Index) -> Size {
+// Returns where the copy's seal and its committed bytes end.
+fn Log.save_copy(self, edit kept: Index) -> (Size, Size) {
   var draft = Writer.draft(@folder, @writer.buffer_size)
   kept.relocate((name, version) => draft.add(:version(@read(name, version))))
-  end = draft.finish(@last_commit)
+  ends = draft.finish(@last_commit, @pins)
   @check_in_place()
   @folder.rename(draft_name, log_name)
-  end
+  ends
 }
 
 fn Writer.add_version(edit self, take record: Record) -> Version {
@@ -418,6 +473,11 @@ fn Writer.flush(edit self) {
 
 fn Writer.seal(edit self, commit: CommitNumber) {
   _ = @add(:seal(commit))
+  @save()
+}
+
+// Makes what has been added durable, and moves the mark past it.
+fn Writer.save(edit self) {
   end: Size = @written_size + @unwritten.size
   @unwritten.extend(mark_for(end))
   @flush()

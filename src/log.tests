@@ -36,6 +36,22 @@ const both_commits: List<Record> = [
   Record { name: "silva", commit: 2, text: "tall" },
 ]
 
+// The same two commits, with pins and an unpinning after them.
+fn commit_twice_and_pin() {
+  _ = commit_twice()
+  var log = open_log()
+  log.pin("start", 0)
+  log.pin("deadline", 1)
+  log.unpin("start")
+  log.pin("today", 2)
+}
+
+const both_pins = Map.of_pairs<Text, CommitNumber>([("deadline", 1), ("today", 2)])
+
+fn fill_log(has_pins: Bool) {
+  if has_pins { commit_twice_and_pin() } else { _ = commit_twice() }
+}
+
 test "commits and their numbers survive a power cut" {
   _ = commit_twice()
   Disk.restart(0)
@@ -51,7 +67,7 @@ test "recovery cuts off what's past the mark, even a whole commit" {
 }
 
 test "damage to any byte is reported, apart from the mark's or its copy's, which is repaired" {
-  _ = commit_twice()
+  fill_log(has_pins: each(false, true))
   intact = copy Fs.files[path]
   for offset in 0..intact.size {
     var damaged = copy intact
@@ -75,7 +91,7 @@ test "damage to any byte is reported, apart from the mark's or its copy's, which
 }
 
 test "a log that has lost its end is reported, even if the cut is between commits" {
-  _ = commit_twice()
+  fill_log(has_pins: each(false, true))
   intact = copy Fs.files[path]
   for size in signature.size..intact.size - mark_size {
     Fs.write_file(path, intact[..size])
@@ -85,7 +101,7 @@ test "a log that has lost its end is reported, even if the cut is between commit
 
 // A log from before the mark had a copy looks just like one that has lost all of it.
 test "a log that has lost only the copy of its mark gets it back" {
-  _ = commit_twice()
+  fill_log(has_pins: each(false, true))
   intact = copy Fs.files[path]
   Fs.write_file(path, intact[..intact.size - each(1..=mark_size)])
   expect saved_records() == both_commits
@@ -116,7 +132,7 @@ test "a commit lasts, even if it's written where an earlier try at restoring the
 }
 
 test "a log that has lost its end is reported, even if its mark is damaged too" {
-  _ = commit_twice()
+  fill_log(has_pins: each(false, true))
   var intact_but_for_mark = copy Fs.files[path]
   intact_but_for_mark[each(signature.size, first_entry - 1)] ^= 1
   for size in first_entry..intact_but_for_mark.size {
@@ -275,4 +291,57 @@ test "a log from an earlier build has its horizon at its last vacuum" {
   Fs.write_file(path, codec.from_hex(hex.join("")) else panic("it's hex"))
   expect saved_records().last() == Record { name: "silva", commit: 3, text: "tall" }
   expect open_log().horizon == horizon
+}
+
+test "pins survive a rewrite and a power cut, and take no number" {
+  commit_twice_and_pin()
+  var (log, index) = open_with_index()
+  if each(false, true) { _ = log.rewrite(index) }
+  Disk.restart(0)
+  expect open_log().pins == both_pins
+  expect open_log().last_commit == 2
+  expect saved_records() == both_commits
+}
+
+test "a pin that's repeated or past the last commit is damage, and so is a stray unpinning" {
+  commit_twice_and_pin()
+  var log = open_log()
+  log.save_alone(each(Entry.pin("deadline", 2), :pin("later", 3), :unpin("start")))
+  _ = take log
+  expect open_log() fails LogError.damaged(_)
+}
+
+test "after a failed pin or unpinning, nothing is written until the log is reopened" {
+  commit_twice_and_pin()
+  var log = open_log()
+  Fs.failing_syncs = 1
+  if each(false, true) {
+    expect log.pin("board", 1) fails io.Error { .. }
+  } else {
+    expect log.unpin("deadline") fails io.Error { .. }
+  }
+
+  expect log.pins == both_pins
+  expect log.pin("board", 1) fails LogError.needs_reopening
+  expect log.unpin("today") fails LogError.needs_reopening
+  expect log.commit(one_change("ito", "brave")) fails LogError.needs_reopening
+  _ = take log
+  expect open_log().pins == both_pins
+}
+
+test "a backup isn't taken for the log, even if a pin has made up for what a rewrite removed" {
+  _ = commit_twice()
+  backup = io.read(path)
+  var log = open_log()
+  _ = log.rewrite(Index.new())
+  name = List.filled_by(backup.size, size => "x".repeat(size)).first_where(longer => {
+    Fs.files[path].size + encode(:pin(longer, 2)).size == backup.size
+  }) else panic("some name is just long enough")
+
+  log.pin(name, 2)
+  expect Fs.files[path].size == backup.size
+
+  io.open_to_write(path).write_at(0, backup)
+  expect log.unpin(name) fails LogError.changed
+  expect Fs.files[path] == backup
 }
