@@ -91,7 +91,7 @@ pub fn Chain.relocate<E>(edit self, new_place: fn(Version) -> Place fails E) {
   for edit version in @versions { version.place = new_place(version) }
 }
 
-// The snapshots of the open transactions, in ascending order.
+// The snapshots that vacuum has to respect, in ascending order.
 pub type Snapshots { pub readonly ascending: List<CommitNumber> }
   claim @ascending.is_sorted()
 
@@ -110,41 +110,42 @@ fn Snapshots.has_between(self, from: CommitNumber, until: CommitNumber) -> Bool 
   @ascending.get(earlier) is some(first) and first < until
 }
 
-// True of an open transaction's snapshot, and of any that a later transaction could get.
+// True of one of the `open` snapshots, and of any that a later transaction could get.
 pub spec fn is_open_or_future(snapshot: Int, open: Snapshots, versions: [Version]) -> Bool {
   (any held in open.ascending { held == snapshot })
     or every version in versions { version.commit <= snapshot }
 }
 
-// Returns what vacuum has to keep for the open transactions and for any that begin later.
-pub fn Chain.pruned(self, open: Snapshots) -> Chain {
+// Returns what vacuum has to keep for the readers, and for any transaction that begins later. The
+// writers are those of the readers that could lose a conflict.
+pub fn Chain.pruned(self, readers: Snapshots, writers: Snapshots) -> Chain {
   // No reader is disturbed, and no conflict is missed or made up.
   claim every snapshot: CommitNumber {
-    if is_open_or_future(snapshot, open, @versions) {
+    if is_open_or_future(snapshot, readers, @versions) {
       seen(result.versions, snapshot) == seen(@versions, snapshot)
     }
   }
 
   claim every snapshot: CommitNumber {
-    if is_open_or_future(snapshot, open, @versions) {
+    if is_open_or_future(snapshot, writers, @versions) {
       result.has_changed_since(snapshot) == @has_changed_since(snapshot)
     }
   }
 
   claim every version in result.versions { @versions.has(version) }
 
-  // No old text stays unless an open transaction sees it.
+  // No old text stays unless a reader sees it.
   claim every version in result.versions {
     version.is_deletion
       or version == @versions.last()
-      or any snapshot in open.ascending { seen(@versions, snapshot) == version }
+      or any snapshot in readers.ascending { seen(@versions, snapshot) == version }
   }
 
   var kept = List<Version>()
   for i, version in @versions {
     invariant every earlier in kept { @versions[..i].has(earlier) }
     invariant every snapshot: CommitNumber {
-      if is_open_or_future(snapshot, open, @versions)
+      if is_open_or_future(snapshot, readers, @versions)
           and (i == @versions.size or snapshot < @versions[i].commit) {
         seen(kept, snapshot) == seen(@versions[..i], snapshot)
       }
@@ -154,9 +155,9 @@ pub fn Chain.pruned(self, open: Snapshots) -> Chain {
     makes_a_difference =
       not version.is_deletion or (kept.last() is some(last) and not last.is_deletion)
     is_needed = match @versions.get(i + 1) {
-      some(next) => makes_a_difference and open.has_between(version.commit, next.commit)
-      // The newest is also how a transaction that began before it learns of a conflict.
-      none => makes_a_difference or open.has_between(0, version.commit)
+      some(next) => makes_a_difference and readers.has_between(version.commit, next.commit)
+      // The newest is also how a writer that began before it learns of a conflict.
+      none => makes_a_difference or writers.has_between(0, version.commit)
     }
 
     if is_needed { kept.push(version) }

@@ -30,8 +30,13 @@ test "a version that isn't the newest is refused" {
   expect chain.versions == [written(2)]
 }
 
-fn kept_commits(versions: [Version], open: [CommitNumber]) -> List<Int> {
-  chain_of(versions).pruned(Snapshots.of(open)).versions.map(version => version.commit)
+fn kept_commits(
+  versions: [Version],
+  open: [CommitNumber],
+  pinned: [CommitNumber] = [],
+) -> List<Int> {
+  kept = chain_of(versions).pruned(Snapshots.of(open + pinned), Snapshots.of(open))
+  kept.versions.map(version => version.commit)
 }
 
 test "vacuum keeps the newest version, and each that an open snapshot sees" {
@@ -51,4 +56,13 @@ test "vacuum keeps a deletion only to hide a text or to show a conflict" {
   expect kept_commits([written(1), deleted(2), written(3)], [2]) == [3]
   expect kept_commits([written(1), deleted(2), written(3)], [1, 2]) == [1, 2, 3]
   expect kept_commits([written(1), deleted(2), deleted(3), written(4)], [1, 2, 3]) == [1, 2, 4]
+}
+
+test "for a reader that can't write, vacuum keeps a deletion only to hide a text" {
+  expect kept_commits([written(1), deleted(2)], [], pinned: [0, 2]) == []
+  expect kept_commits([written(1), deleted(2)], [], pinned: [1]) == [1, 2]
+  expect kept_commits([written(1), deleted(2), written(3)], [], pinned: [2]) == [3]
+  expect kept_commits([written(1), deleted(2), written(3)], [1], pinned: [2]) == [1, 2, 3]
+  expect kept_commits([written(1), deleted(2), deleted(3)], [], pinned: [1, 2]) == [1, 2]
+  expect kept_commits([written(1), deleted(2), deleted(3)], [2], pinned: [1]) == [1, 2, 3]
 }

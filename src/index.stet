@@ -96,12 +96,19 @@ pub spec fn keeps_no_unseen_text(
 }
 
 // Returns the index as vacuum should leave it. A report with no versions left is forgotten.
-pub fn Index.pruned(self, open: Snapshots) -> Index {
+pub fn Index.pruned(self, readers: Snapshots, writers: Snapshots) -> Index {
   claim every name: Text {
     every snapshot: CommitNumber {
-      if is_open_or_future(snapshot, open, @history(name)) {
+      if is_open_or_future(snapshot, readers, @history(name)) {
         result.find(name, snapshot) == @find(name, snapshot)
-          and result.has_changed_since(name, snapshot) == @has_changed_since(name, snapshot)
+      }
+    }
+  }
+
+  claim every name: Text {
+    every snapshot: CommitNumber {
+      if is_open_or_future(snapshot, writers, @history(name)) {
+        result.has_changed_since(name, snapshot) == @has_changed_since(name, snapshot)
       }
     }
   }
@@ -112,7 +119,7 @@ pub fn Index.pruned(self, open: Snapshots) -> Index {
   }
 
   claim every name: Text {
-    keeps_no_unseen_text(result.history(name), @history(name), open.ascending)
+    keeps_no_unseen_text(result.history(name), @history(name), readers.ascending)
   }
 
   var chains = Map<Text, Chain>()
@@ -124,19 +131,26 @@ pub fn Index.pruned(self, open: Snapshots) -> Index {
 
     invariant every done: Text {
       every snapshot: CommitNumber {
-        if not _rest.has(done) and is_open_or_future(snapshot, open, @history(done)) {
+        if not _rest.has(done) and is_open_or_future(snapshot, readers, @history(done)) {
           seen(history_in(chains, done), snapshot) == seen(@history(done), snapshot)
-            and (any version in history_in(chains, done) { version.commit > snapshot })
-              == any version in @history(done) { version.commit > snapshot }
         }
       }
     }
 
     invariant every done: Text {
-      keeps_no_unseen_text(history_in(chains, done), @history(done), open.ascending)
+      every snapshot: CommitNumber {
+        if not _rest.has(done) and is_open_or_future(snapshot, writers, @history(done)) {
+          (any version in history_in(chains, done) { version.commit > snapshot })
+            == any version in @history(done) { version.commit > snapshot }
+        }
+      }
     }
 
-    kept = chain.pruned(open)
+    invariant every done: Text {
+      keeps_no_unseen_text(history_in(chains, done), @history(done), readers.ascending)
+    }
+
+    kept = chain.pruned(readers, writers)
     if not kept.versions.is_empty() { chains[name] = kept }
   }
 

@@ -1,7 +1,7 @@
 // These tests run the real main on a simulated machine.
 import server/scenarios {
   CommandResult, becomes_true, check_all_or_nothing, check_concurrent, main_host, power_loss,
-  read_file, run_command, start_command, write_file,
+  read_file, read_file_bytes, run_command, start_command, write_file,
 }
 
 fn with_tool(scene: fn()) { scenarios.run(main, autostart: false, scene) }
@@ -14,6 +14,11 @@ fn run_script(script: [Text]) -> CommandResult { run_command("club", input: line
 fn expect_answers(dialogue: [(Text, Text)]) {
   expect run_script(dialogue.map(pair => pair.0))
     == CommandResult { stdout: lines(dialogue.map(pair => pair.1)) }
+}
+
+// Runs one step, which has to be a mistake.
+fn expect_mistake(step: Text, message: Str) {
+  expect run_script([step]) == CommandResult { exit_code: 1, stderr: "scout: line 1: {message}\n" }
 }
 
 test "each step is answered, and commits are there in the next run" with scenarios {
@@ -178,4 +183,52 @@ fn shown_after(round: Int) -> CommandResult {
   CommandResult {
     stdout: "cy began\n{reports}\ncy found no silva\ncy found no ito\ncy abandoned\n",
   }
+}
+
+test "pins are listed by name, and are there in the next run" with scenarios {
+  with_tool(() => {
+    expect_answers([
+      ("pins", "no pins"),
+      ("pin start", "pinned start at commit 0"),
+      ("begin ann", "ann began"),
+      ("write ann okafor Quick", "ann wrote okafor"),
+      ("pin okafor", "pinned okafor at commit 0"),
+      ("commit ann", "ann committed"),
+      ("pin ann", "pinned ann at commit 1"),
+      ("pin Board start", "pinned Board at commit 0"),
+      ("unpin start", "unpinned start"),
+    ])
+    expect_answers([("pins", "pins: Board at commit 0, ann at commit 1, okafor at commit 0")])
+  })
+}
+
+test "a mistake about a pin or a point stops the script with 1, and changes nothing"
+    with scenarios {
+  with_tool(() => {
+    _ = run_script(["begin bo", "write bo okafor Quick", "commit bo", "pin first"])
+    _ = run_command("club", input: "{revise}{revise}vacuum\n{revise}")
+    log = read_file_bytes("club/reports.log")
+
+    expect_mistake("pin first", "there's already a pin called first")
+    expect_mistake("pin 12", "a pin can't be called 12, since that's a commit's number")
+    expect_mistake("unpin last", "there's no pin called last")
+    expect_mistake("unpin 1", "there's no pin called 1")
+    expect_mistake("pin new last", "there's no pin called last")
+    expect_mistake("pin new 5", "commit 5 is past the last commit, which is 4")
+    expect_mistake("pin new {"9".repeat(20)}", "commit {"9".repeat(20)} is past the last commit")
+    expect_mistake("pin new 2", "commit 2 is out of reach, but all from commit 3 on are in reach")
+    expect read_file_bytes("club/reports.log") == log
+
+    expect_answers([("pin a 1", "pinned a at commit 1"), ("pin b 3", "pinned b at commit 3")])
+  })
+}
+
+test "whatever fails, a pin or an unpinning is done whole or not at all" with scenarios {
+  with_tool(() => {
+    write_file("show", "{show}pins\n")
+    _ = run_command("club", input: "{revise}pin first\n")
+    check_all_or_nothing("club", input: each("pin start 0\n", "unpin first\n"), reads: [
+      "club show",
+    ])
+  })
 }

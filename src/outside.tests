@@ -8,7 +8,7 @@ import ./store { Store }
 with Fs, Disk, FileInfo, FileControl = FakeDisk.new()
 
 type Prospect = okafor | silva
-type Action = revise(Prospect) | delete(Prospect) | vacuum
+type Action = revise(Prospect) | delete(Prospect) | vacuum | pin_or_unpin(Prospect)
 
 // What a user has been told is committed.
 type Reports = Map<Text, Text>
@@ -31,6 +31,11 @@ fn perform(edit store: Store, edit told: Reports, actions: [Action]) {
       :revise(prospect) => commit(edit store, edit told, prospect.name, "text {number}")
       :delete(prospect) => commit(edit store, edit told, prospect.name, none)
       :vacuum => _ = store.vacuum()
+      :pin_or_unpin(prospect) => if store.pins().has(prospect.name) {
+        store.unpin(prospect.name)
+      } else {
+        _ = store.pin(prospect.name, none)
+      }
     }
   }
 }

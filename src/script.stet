@@ -1,4 +1,5 @@
 // The syntax of a script, which has one step on each line.
+import ./store { Point }
 
 pub type Step =
   | begin(transaction: Str)
@@ -10,6 +11,9 @@ pub type Step =
   | abandon(transaction: Str)
   | vacuum
   | versions(report: Str)
+  | pin(name: Str, point: Point?)
+  | unpin(name: Str)
+  | pins
 
 table Verb | usage: Str {
   begin    | "begin TRANSACTION"
@@ -21,9 +25,17 @@ table Verb | usage: Str {
   abandon  | "abandon TRANSACTION"
   vacuum   | "vacuum"
   versions | "versions REPORT"
+  pin      | "pin NAME [POINT]"
+  unpin    | "unpin NAME"
+  pins     | "pins"
 }
 
-pub type SyntaxError = not_utf8 | unknown_step(word: Text) | wrong_operands(usage: Text)
+pub type SyntaxError =
+  | not_utf8
+  | unknown_step(word: Text)
+  | wrong_operands(usage: Text)
+  | number_as_pin(digits: Text)
+  | huge_number(digits: Text)
 
 pub SyntaxError is Shown {
   fn text(self) -> LogLine {
@@ -31,6 +43,8 @@ pub SyntaxError is Shown {
       :not_utf8 => "the line isn't UTF-8"
       :unknown_step(word) => "there's no step called {word}"
       :wrong_operands(usage) => "expected {usage}"
+      :number_as_pin(digits) => "a pin can't be called {digits}, since that's a commit's number"
+      :huge_number(digits) => "commit {digits} is past the last commit"
     }
   }
 }
@@ -53,8 +67,24 @@ pub fn parse(line: [u8]) -> Step? {
     (:abandon, [transaction]) => :abandon(transaction)
     (:vacuum, []) => :vacuum
     (:versions, [report]) => :versions(report)
+    (:pin, [name]) => :pin(new_pin_name(name), none)
+    (:pin, [name, point]) => :pin(new_pin_name(name), parse_point(point))
+    (:unpin, [name]) => :unpin(name)
+    (:pins, []) => :pins
     else => fail SyntaxError.wrong_operands(verb.usage)
   }
+}
+
+fn is_number(word: Str) -> Bool { word.bytes.all(byte => byte.is_digit()) }
+
+fn parse_point(word: Str) -> Point {
+  if not is_number(word) { return :pin(word) }
+  :commit(word.parse_digits(10) else fail SyntaxError.huge_number(word))
+}
+
+fn new_pin_name(word: Str) -> Str {
+  if is_number(word) { fail SyntaxError.number_as_pin(word) }
+  word
 }
 
 // Returns what follows a line's first words, with the spaces inside it as they were.

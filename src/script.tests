@@ -7,6 +7,11 @@ test parse {
   "abandon ann"       => Step.abandon("ann")
   "vacuum"            => Step.vacuum
   "versions okafor"   => Step.versions("okafor")
+  "pin deadline"      => Step.pin("deadline", none)
+  "pin start 0"       => Step.pin("start", :commit(0))
+  "pin 1st start"     => Step.pin("1st", :pin("start"))
+  "unpin start"       => Step.unpin("start")
+  "pins"              => Step.pins
   ""                  => none
   "  # begin ann"     => none
 }
@@ -32,4 +37,20 @@ test "a mistake is refused, and the error says what was expected" {
   )
   expect parse("sign okafor") fails SyntaxError.unknown_step("sign")
   expect parse([255]) fails SyntaxError.not_utf8
+}
+
+test parse_point {
+  "12"                       => Point.commit(12)
+  "000000000000000000000007" => Point.commit(7)
+  "+1"                       => Point.pin("+1")
+  "-1"                       => Point.pin("-1")
+  "1,000"                    => Point.pin("1,000")
+  "\u{663}"                  => Point.pin("\u{663}")
+}
+
+test "digits are never a pin's name, however many there are" {
+  digits = each("0", "2027", "9223372036854775808")
+  expect parse("pin {digits}") fails SyntaxError.number_as_pin(_)
+  expect parse("pin {digits} 0") fails SyntaxError.number_as_pin(_)
+  expect parse("pin late 9223372036854775808") fails SyntaxError.huge_number(_)
 }

@@ -41,6 +41,16 @@ pub fn perform(edit store: Store, step: Step) -> Text {
       if versions.is_empty() { return "{report} has no versions" }
       "{report}: {versions.map(describe).join(", ")}"
     }
+    :pin(name, point) => "pinned {name} at commit {store.pin(name, point)}"
+    :unpin(name) => {
+      store.unpin(name)
+      "unpinned {name}"
+    }
+    :pins => {
+      pins = store.pins()
+      if pins.is_empty() { return "no pins" }
+      "pins: {pins.keys().sorted().map(name => "{name} at commit {pins[name]}").join(", ")}"
+    }
   }
 }
 

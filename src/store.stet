@@ -5,19 +5,34 @@
 import io
 import ./chain { CommitNumber, Snapshots, Version, seen }
 import ./index { Index, has_no_repeats }
-import ./log { InUse, Log, default_buffer_size }
+import ./log { InUse, Log, Pins, default_buffer_size }
 
 // `changes` has each report's latest text, or none if it was deleted. They're in the order that the
 // reports were first changed.
 type Transaction { snapshot: CommitNumber, changes: Map<Text, Text?> = Map() }
 
-pub type Misuse = already_open(transaction: Text) | not_open(transaction: Text)
+// The store as it stood just after a commit.
+pub type Point = commit(CommitNumber) | pin(name: Str)
+
+pub type Misuse =
+  | already_open(transaction: Text)
+  | not_open(transaction: Text)
+  | already_pinned(name: Text)
+  | unknown_pin(name: Text)
+  | past_the_last(commit: CommitNumber, last_commit: CommitNumber)
+  | out_of_reach(commit: CommitNumber, horizon: CommitNumber)
 
 pub Misuse is Shown {
   fn text(self) -> LogLine {
     match self {
       :already_open(transaction) => "transaction {transaction} is already open"
       :not_open(transaction) => "transaction {transaction} isn't open"
+      :already_pinned(name) => "there's already a pin called {name}"
+      :unknown_pin(name) => "there's no pin called {name}"
+      :past_the_last(commit, last_commit) =>
+        "commit {commit} is past the last commit, which is {last_commit}"
+      :out_of_reach(commit, horizon) =>
+        "commit {commit} is out of reach, but all from commit {horizon} on are in reach"
     }
   }
 }
@@ -309,12 +324,43 @@ fn Store.end(edit self, transaction: Str) -> Transaction {
 // Returns the names of the transactions that haven't ended, sorted.
 pub fn Store.open_transactions(self) -> List<Text> { @transactions.keys().sorted() }
 
+// Returns a point's commit, unless vacuum may have removed a version that was seen there.
+fn Store.commit_at(self, point: Point) -> CommitNumber {
+  match point {
+    :pin(name) => @log.pins.get(name) else fail Misuse.unknown_pin(name)
+    :commit(commit) => {
+      if commit > @log.last_commit { fail Misuse.past_the_last(commit, @log.last_commit) }
+      if commit < @log.horizon and not @log.pins.any((_, pinned) => pinned == commit) {
+        fail Misuse.out_of_reach(commit, @log.horizon)
+      }
+
+      commit
+    }
+  }
+}
+
+// Durably names a point, or else the last commit, and returns the commit's number.
+pub fn Store.pin(edit self, name: Str, point: Point?) -> CommitNumber {
+  if @log.pins.has(name) { fail Misuse.already_pinned(name) }
+  commit = @commit_at(point else :commit(@log.last_commit))
+  @log.pin(name, commit)
+  commit
+}
+
+pub fn Store.unpin(edit self, name: Str) {
+  if not @log.pins.has(name) { fail Misuse.unknown_pin(name) }
+  @log.unpin(name)
+}
+
+pub fn Store.pins(self) -> read Pins { @log.pins }
+
 spec fn looks_the_same(now: Index, was: Index, name: Str, snapshot: Int) -> Bool {
   is_undisturbed(now, was, name, snapshot)
     and is_contested(now, name, snapshot) == is_contested(was, name, snapshot)
 }
 
-// Removes the versions that no open or future transaction could see, and returns their number.
+// Removes the versions that no pin and no open or future transaction could see, and returns their
+// number. If there are any, the commits before the last go out of reach, unless they're pinned.
 pub fn Store.vacuum(edit self) -> Int {
   // It goes through what was opened and locked. A path may lead to another store by now.
   claim never uses files except [
@@ -365,16 +411,18 @@ fn Store.index_after_vacuum(self) -> Index {
     }
   }
 
-  // No old text stays unless an open transaction sees it.
+  // No old text stays unless an open transaction or a pin sees it.
   claim every name: Text {
     every version in result.history(name) {
       version.is_deletion
         or version == @index.history(name).last()
-        or any _, work in @transactions { @index.find(name, work.snapshot) == version }
+        or (any _, work in @transactions { @index.find(name, work.snapshot) == version })
+        or any _, commit in @log.pins { @index.find(name, commit) == version }
     }
   }
 
-  @index.pruned(Snapshots.of(@transactions.values().map(work => work.snapshot)))
+  open = @transactions.values().map(work => work.snapshot)
+  @index.pruned(Snapshots.of(open + @log.pins.values()), Snapshots.of(open))
 }
 
 // Returns the committed versions of a report that are still stored, oldest first.

@@ -272,3 +272,26 @@ test "vacuum doesn't undo the restoring of a backup" {
   expect store.vacuum() fails LogError(_)
   expect io.read("club/reports.log") == backup
 }
+
+test "vacuum keeps what a pin sees, until it's unpinned" {
+  var store = Store.open("club")
+  store.save("okafor", "quick")
+  expect store.pin("deadline", none) == 1
+  for name in ["okafor", "trial"] {
+    store.save(name, "slow")
+    store.save(name, none)
+  }
+
+  expect store.vacuum() == 3
+  expect store.versions_of("okafor").map(version => version.commit) == [1, 3]
+  store.unpin("deadline")
+  expect store.vacuum() == 2
+}
+
+test "a vacuum that removes nothing puts nothing out of reach" {
+  var store = store_with_two_scouts()
+  store.save("okafor", "slow")
+  expect store.vacuum() == 0
+  _ = take store
+  expect Store.open("club").commit_at(:commit(1)) == 1
+}
