@@ -217,6 +217,7 @@ test "a mistake about a pin or a point stops the script with 1, and changes noth
     expect_mistake("pin new 5", "commit 5 is past the last commit, which is 4")
     expect_mistake("pin new {"9".repeat(20)}", "commit {"9".repeat(20)} is past the last commit")
     expect_mistake("pin new 2", "commit 2 is out of reach, but all from commit 3 on are in reach")
+    expect_mistake("begin old 0", "commit 0 is out of reach, but all from commit 3 on are in reach")
     expect read_file_bytes("club/reports.log") == log
 
     expect_answers([("pin a 1", "pinned a at commit 1"), ("pin b 3", "pinned b at commit 3")])

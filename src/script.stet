@@ -3,6 +3,7 @@ import ./store { Point }
 
 pub type Step =
   | begin(transaction: Str)
+  | begin_at(transaction: Str, point: Point)
   | read(transaction: Str, report: Str)
   | write(transaction: Str, report: Str, text: Str)
   | delete(transaction: Str, report: Str)
@@ -16,7 +17,7 @@ pub type Step =
   | pins
 
 table Verb | usage: Str {
-  begin    | "begin TRANSACTION"
+  begin    | "begin TRANSACTION [POINT]"
   read     | "read TRANSACTION REPORT"
   write    | "write TRANSACTION REPORT TEXT"
   delete   | "delete TRANSACTION REPORT"
@@ -59,6 +60,7 @@ pub fn parse(line: [u8]) -> Step? {
 
   match (verb, words[1..]) {
     (:begin, [transaction]) => :begin(transaction)
+    (:begin, [transaction, point]) => :begin_at(transaction, parse_point(point))
     (:read, [transaction, report]) => :read(transaction, report)
     (:write, [transaction, report, _, ..]) => :write(transaction, report, after(text, words[..3]))
     (:delete, [transaction, report]) => :delete(transaction, report)

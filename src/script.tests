@@ -1,5 +1,6 @@
 test parse {
   "begin ann"         => Step.begin("ann")
+  "begin old 3"       => Step.begin_at("old", :commit(3))
   "read ann okafor"   => Step.read("ann", "okafor")
   "delete ann okafor" => Step.delete("ann", "okafor")
   "list ann"          => Step.list("ann")
@@ -30,7 +31,7 @@ test "whatever separates words also separates a report's name from its text" {
 }
 
 test "a mistake is refused, and the error says what was expected" {
-  expect parse("begin") fails SyntaxError.wrong_operands("begin TRANSACTION")
+  expect parse("begin") fails SyntaxError.wrong_operands("begin TRANSACTION [POINT]")
   expect parse("commit ann bo") fails SyntaxError.wrong_operands("commit TRANSACTION")
   expect parse("write ann okafor ") fails SyntaxError.wrong_operands(
     "write TRANSACTION REPORT TEXT"

@@ -10,6 +10,8 @@ pub fn perform(edit store: Store, step: Step) -> Text {
       store.begin(transaction)
       "{transaction} began"
     }
+    :begin_at(transaction, point) =>
+      "{transaction} began at commit {store.begin_at(transaction, point)}"
     :read(transaction, report) => match store.read(transaction, report) {
       some(text) => "{transaction} read {report}: {text}"
       none => "{transaction} found no {report}"

@@ -9,7 +9,11 @@ import ./log { InUse, Log, Pins, default_buffer_size }
 
 // `changes` has each report's latest text, or none if it was deleted. They're in the order that the
 // reports were first changed.
-type Transaction { snapshot: CommitNumber, changes: Map<Text, Text?> = Map() }
+type Transaction {
+  snapshot: CommitNumber,
+  is_read_only: Bool = false,
+  changes: Map<Text, Text?> = Map(),
+}
 
 // The store as it stood just after a commit.
 pub type Point = commit(CommitNumber) | pin(name: Str)
@@ -17,6 +21,7 @@ pub type Point = commit(CommitNumber) | pin(name: Str)
 pub type Misuse =
   | already_open(transaction: Text)
   | not_open(transaction: Text)
+  | read_only(transaction: Text)
   | already_pinned(name: Text)
   | unknown_pin(name: Text)
   | past_the_last(commit: CommitNumber, last_commit: CommitNumber)
@@ -27,6 +32,7 @@ pub Misuse is Shown {
     match self {
       :already_open(transaction) => "transaction {transaction} is already open"
       :not_open(transaction) => "transaction {transaction} isn't open"
+      :read_only(transaction) => "transaction {transaction} is read-only"
       :already_pinned(name) => "there's already a pin called {name}"
       :unknown_pin(name) => "there's no pin called {name}"
       :past_the_last(commit, last_commit) =>
@@ -47,22 +53,30 @@ pub program_only type Store {
   // snapshot.
   claim @index.is_within(@log.last_commit)
   claim every _, work in @transactions { work.snapshot <= @log.last_commit }
+  // So a read-only transaction saves nothing, and has no conflict to lose.
+  claim every _, work in @transactions { not work.is_read_only or work.changes.is_empty() }
   // Whatever happens while a transaction is open, it keeps its snapshot and finds the same versions
   // there. A conflict that it would lose never goes away.
   claim every method {
     every transaction, earlier in (old self).transactions {
       if @transactions.get(transaction) is some(work) {
-        work.snapshot == earlier.snapshot and every name: Text {
-          is_undisturbed(@index, (old self).index, name, work.snapshot)
-        }
+        work.snapshot == earlier.snapshot
+          and work.is_read_only == earlier.is_read_only
+          and every name: Text { is_undisturbed(@index, (old self).index, name, work) }
       }
     }
   }
 
 // A commit has at most one version of a report, so its number says which version a snapshot finds.
-spec fn is_undisturbed(now: Index, was: Index, name: Str, snapshot: Int) -> Bool {
+spec fn finds_the_same(now: Index, was: Index, name: Str, snapshot: Int) -> Bool {
   seen(now.history(name), snapshot)?.commit == seen(was.history(name), snapshot)?.commit
-    and (is_contested(now, name, snapshot) or not is_contested(was, name, snapshot))
+}
+
+spec fn is_undisturbed(now: Index, was: Index, name: Str, work: Transaction) -> Bool {
+  finds_the_same(now, was, name, work.snapshot)
+    and (work.is_read_only
+      or is_contested(now, name, work.snapshot)
+      or not is_contested(was, name, work.snapshot))
 }
 
 spec fn is_contested(index: Index, name: Str, snapshot: Int) -> Bool {
@@ -95,6 +109,7 @@ pub fn Store.begin(edit self, transaction: Str) {
   claim if succeeds {
     @transactions.get(transaction) is some(work)
       and work.snapshot == @log.last_commit
+      and not work.is_read_only
       and work.changes.is_empty()
   }
 
@@ -104,6 +119,14 @@ pub fn Store.begin(edit self, transaction: Str) {
 
   if @transactions.has(transaction) { fail Misuse.already_open(transaction) }
   @transactions[transaction] = Transaction { snapshot: @log.last_commit }
+}
+
+// Begins a read-only transaction that sees a point, and returns that point's commit.
+pub fn Store.begin_at(edit self, transaction: Str, point: Point) -> CommitNumber {
+  if @transactions.has(transaction) { fail Misuse.already_open(transaction) }
+  snapshot = @commit_at(point)
+  @transactions[transaction] = Transaction { snapshot, is_read_only: true }
+  snapshot
 }
 
 // Returns a report's text as the transaction sees it, or none if it sees no such report.
@@ -169,8 +192,12 @@ spec fn is_noted(now: Store, was: Store, transaction: Str, name: Str, text: Text
     }
 }
 
+spec fn Store.may_write(self, transaction: Str) -> Bool {
+  @transactions.get(transaction) is some(work) and not work.is_read_only
+}
+
 pub fn Store.write(edit self, transaction: Str, name: Str, text: Str) {
-  claim succeeds == (old @transactions).has(transaction)
+  claim succeeds == (old self).may_write(transaction)
   claim if succeeds { is_noted(self, old self, transaction, name, copy text) }
   claim others_are_kept(self, old self, transaction) and saves_nothing(self, old self)
   claim never uses files
@@ -179,7 +206,7 @@ pub fn Store.write(edit self, transaction: Str, name: Str, text: Str) {
 }
 
 pub fn Store.delete(edit self, transaction: Str, name: Str) {
-  claim succeeds == (old @transactions).has(transaction)
+  claim succeeds == (old self).may_write(transaction)
   claim if succeeds { is_noted(self, old self, transaction, name, none) }
   claim others_are_kept(self, old self, transaction) and saves_nothing(self, old self)
   claim never uses files
@@ -189,6 +216,7 @@ pub fn Store.delete(edit self, transaction: Str, name: Str) {
 
 fn Store.change(edit self, transaction: Str, name: Str, take text: Text?) {
   edit writer = @transactions.get(transaction) else fail Misuse.not_open(transaction)
+  if writer.is_read_only { fail Misuse.read_only(transaction) }
   writer.changes[name] = text
 }
 
@@ -355,7 +383,7 @@ pub fn Store.unpin(edit self, name: Str) {
 pub fn Store.pins(self) -> read Pins { @log.pins }
 
 spec fn looks_the_same(now: Index, was: Index, name: Str, snapshot: Int) -> Bool {
-  is_undisturbed(now, was, name, snapshot)
+  finds_the_same(now, was, name, snapshot)
     and is_contested(now, name, snapshot) == is_contested(was, name, snapshot)
 }
 
@@ -377,9 +405,13 @@ pub fn Store.vacuum(edit self) -> Int {
     io.File.lock,
   ]
 
-  // Each open transaction finds the same commits' versions, and meets the same conflicts.
+  // Each open transaction finds the same commits' versions. One that can write meets the same
+  // conflicts.
   claim every _, work in @transactions {
-    every name: Text { looks_the_same(@index, old @index, name, work.snapshot) }
+    every name: Text {
+      finds_the_same(@index, old @index, name, work.snapshot)
+        and (work.is_read_only or looks_the_same(@index, old @index, name, work.snapshot))
+    }
   }
 
   // So does any that begins later.
@@ -402,12 +434,13 @@ pub fn Store.vacuum(edit self) -> Int {
 }
 
 fn Store.index_after_vacuum(self) -> Index {
-  // Each open transaction reads the same versions, and meets the same conflicts.
+  // Each open transaction reads the same versions. One that can write meets the same conflicts.
   claim every _, work in @transactions {
     every name: Text {
       result.find(name, work.snapshot) == @index.find(name, work.snapshot)
-        and result.has_changed_since(name, work.snapshot)
-          == @index.has_changed_since(name, work.snapshot)
+        and (work.is_read_only
+          or result.has_changed_since(name, work.snapshot)
+            == @index.has_changed_since(name, work.snapshot))
     }
   }
 
@@ -421,8 +454,10 @@ fn Store.index_after_vacuum(self) -> Index {
     }
   }
 
-  open = @transactions.values().map(work => work.snapshot)
-  @index.pruned(Snapshots.of(open + @log.pins.values()), Snapshots.of(open))
+  open = @transactions.values()
+  readers = open.map(work => work.snapshot) + @log.pins.values()
+  writers = open.filter_map(work => if work.is_read_only { none } else { work.snapshot })
+  @index.pruned(Snapshots.of(readers), Snapshots.of(writers))
 }
 
 // Returns the committed versions of a report that are still stored, oldest first.

@@ -295,3 +295,27 @@ test "a vacuum that removes nothing puts nothing out of reach" {
   _ = take store
   expect Store.open("club").commit_at(:commit(1)) == 1
 }
+
+test "a transaction that's begun at a point is read-only, even at the last commit" {
+  var store = store_with_two_scouts()
+  expect store.begin_at("ann", :commit(1)) fails Misuse.already_open("ann")
+  expect store.begin_at("old", :commit(1)) == 1
+  expect store.write("old", "okafor", "slow") fails Misuse.read_only("old")
+  expect store.delete("old", "okafor") fails Misuse.read_only("old")
+  expect store.read("old", "okafor") == "quick"
+  expect store.commit("old") == :committed
+}
+
+test "a read-only transaction outlasts its pin, but doesn't keep its commit in reach" {
+  var store = Store.open("club")
+  store.save("okafor", "quick")
+  _ = store.pin("deadline", none)
+  store.save("okafor", "slow")
+  store.save("trial", none)
+  _ = store.begin_at("old", :pin("deadline"))
+  store.unpin("deadline")
+
+  expect store.vacuum() == 1
+  expect store.read("old", "okafor") == "quick"
+  expect store.begin_at("other", :commit(1)) fails Misuse.out_of_reach(1, 3)
+}
