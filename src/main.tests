@@ -233,3 +233,27 @@ test "whatever fails, a pin or an unpinning is done whole or not at all" with sc
     ])
   })
 }
+
+test "compare lists the differences by name, with the transaction's own changes" with scenarios {
+  with_tool(() => {
+    _ = run_script(["begin bo", "write bo silva Tall", "write bo okafor Quick", "commit bo"])
+    _ = run_command("club", input: revise)
+    expect_answers([
+      ("begin cy", "cy began"),
+      ("compare cy 2", "cy matches commit 2"),
+      ("compare cy 1", "cy differs from commit 1: ito added, okafor changed, silva deleted"),
+      ("write cy okafor Quick", "cy wrote okafor"),
+      ("write cy adams Young", "cy wrote adams"),
+      ("delete cy ito", "cy deleted ito"),
+      ("delete cy nobody", "cy deleted nobody"),
+      ("compare cy 1", "cy differs from commit 1: adams added, silva deleted"),
+      ("abandon cy", "cy abandoned"),
+    ])
+
+    expect run_script(["begin old 1", "compare old 1", "compare old 2"]) == CommandResult {
+      exit_code: 1,
+      stdout: "old began at commit 1\nold matches commit 1\n",
+      stderr: "scout: line 3: commit 2 is later than old's snapshot, which is commit 1\n",
+    }
+  })
+}

@@ -15,6 +15,7 @@ pub type Step =
   | pin(name: Str, point: Point?)
   | unpin(name: Str)
   | pins
+  | compare(transaction: Str, point: Point)
 
 table Verb | usage: Str {
   begin    | "begin TRANSACTION [POINT]"
@@ -29,6 +30,7 @@ table Verb | usage: Str {
   pin      | "pin NAME [POINT]"
   unpin    | "unpin NAME"
   pins     | "pins"
+  compare  | "compare TRANSACTION POINT"
 }
 
 pub type SyntaxError =
@@ -73,6 +75,7 @@ pub fn parse(line: [u8]) -> Step? {
     (:pin, [name, point]) => :pin(new_pin_name(name), parse_point(point))
     (:unpin, [name]) => :unpin(name)
     (:pins, []) => :pins
+    (:compare, [transaction, point]) => :compare(transaction, parse_point(point))
     else => fail SyntaxError.wrong_operands(verb.usage)
   }
 }

@@ -13,6 +13,7 @@ test parse {
   "pin 1st start"     => Step.pin("1st", :pin("start"))
   "unpin start"       => Step.unpin("start")
   "pins"              => Step.pins
+  "compare ann start" => Step.compare("ann", :pin("start"))
   ""                  => none
   "  # begin ann"     => none
 }

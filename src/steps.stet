@@ -53,6 +53,12 @@ pub fn perform(edit store: Store, step: Step) -> Text {
       if pins.is_empty() { return "no pins" }
       "pins: {pins.keys().sorted().map(name => "{name} at commit {pins[name]}").join(", ")}"
     }
+    :compare(transaction, point) => {
+      (commit, differences) = store.compare(transaction, point)
+      if differences.is_empty() { return "{transaction} matches commit {commit}" }
+      listed = differences.map(difference => "{difference.name} {difference.change.name}")
+      "{transaction} differs from commit {commit}: {listed.join(", ")}"
+    }
   }
 }
 

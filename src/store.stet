@@ -26,6 +26,7 @@ pub type Misuse =
   | unknown_pin(name: Text)
   | past_the_last(commit: CommitNumber, last_commit: CommitNumber)
   | out_of_reach(commit: CommitNumber, horizon: CommitNumber)
+  | past_the_snapshot(commit: CommitNumber, transaction: Text, snapshot: CommitNumber)
 
 pub Misuse is Shown {
   fn text(self) -> LogLine {
@@ -39,6 +40,8 @@ pub Misuse is Shown {
         "commit {commit} is past the last commit, which is {last_commit}"
       :out_of_reach(commit, horizon) =>
         "commit {commit} is out of reach, but all from commit {horizon} on are in reach"
+      :past_the_snapshot(commit, transaction, snapshot) =>
+        "commit {commit} is later than {transaction}'s snapshot, which is commit {snapshot}"
     }
   }
 }
@@ -146,7 +149,11 @@ pub fn Store.read(self, transaction: Str, name: Str) -> Text? {
 
   reader = @transactions.get(transaction) else fail Misuse.not_open(transaction)
   if reader.changes.get(name) is some(own_text) { return own_text }
-  @log.read(name, try @index.find(name, reader.snapshot)).text
+  @text_at(name, reader.snapshot)
+}
+
+fn Store.text_at(self, name: Str, snapshot: CommitNumber) -> Text? {
+  @log.read(name, try @index.find(name, snapshot)).text
 }
 
 spec fn Transaction.sees(self, name: Str, index: Index) -> Bool {
@@ -381,6 +388,56 @@ pub fn Store.unpin(edit self, name: Str) {
 }
 
 pub fn Store.pins(self) -> read Pins { @log.pins }
+
+// What has become of a report since a point.
+pub type Change = added | changed | deleted
+
+pub data Difference { name: Text, change: Change }
+
+// Returns a point's commit, and how what the transaction sees differs from it, sorted by name.
+pub fn Store.compare(self, transaction: Str, point: Point) -> (CommitNumber, List<Difference>) {
+  commit = @commit_within(transaction, point)
+  (commit, @differences(transaction, commit))
+}
+
+// Returns a point's commit, which the transaction's snapshot has to include.
+fn Store.commit_within(self, transaction: Str, point: Point) -> CommitNumber {
+  work = @transactions.get(transaction) else fail Misuse.not_open(transaction)
+  commit = @commit_at(point)
+  if commit > work.snapshot {
+    fail Misuse.past_the_snapshot(commit, transaction, work.snapshot)
+  }
+
+  commit
+}
+
+fn Store.differences(self, transaction: Str, commit: CommitNumber) -> List<Difference> {
+  unsaved = @transactions[transaction].changes.keys().filter(name => not @index.chains.has(name))
+  var differences = List<Difference>()
+  for name in @index.chains.keys() + unsaved {
+    if @change_since(transaction, name, commit) is some(change) {
+      differences.push(Difference { name, change })
+    }
+  }
+
+  differences.sort_by(difference => difference.name[..])
+  differences
+}
+
+// Returns none if the transaction sees the report just as it stood at the commit.
+fn Store.change_since(self, transaction: Str, name: Str, commit: CommitNumber) -> Change? {
+  work = @transactions[transaction]
+  is_same_version =
+    not work.changes.has(name) and @index.find(name, work.snapshot) == @index.find(name, commit)
+  if is_same_version { return none }
+
+  match (@text_at(name, commit), @read(transaction, name)) {
+    (none, none) => none
+    (none, some(_)) => :added
+    (some(_), none) => :deleted
+    (some(earlier), some(now)) => if earlier == now { none } else { :changed }
+  }
+}
 
 spec fn looks_the_same(now: Index, was: Index, name: Str, snapshot: Int) -> Bool {
   finds_the_same(now, was, name, snapshot)

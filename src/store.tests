@@ -319,3 +319,12 @@ test "a read-only transaction outlasts its pin, but doesn't keep its commit in r
   expect store.read("old", "okafor") == "quick"
   expect store.begin_at("other", :commit(1)) fails Misuse.out_of_reach(1, 3)
 }
+
+test "a report that was changed and changed back doesn't differ" {
+  var store = Store.open("club")
+  store.save("okafor", "quick")
+  store.save("okafor", each(none, some("slow")))
+  store.save("okafor", "quick")
+  store.begin("ann")
+  expect store.compare("ann", :commit(1)) == (1, [])
+}
