@@ -16,6 +16,7 @@ pub type Step =
   | unpin(name: Str)
   | pins
   | compare(transaction: Str, point: Point)
+  | restore(transaction: Str, point: Point, only: Str?)
 
 table Verb | usage: Str {
   begin    | "begin TRANSACTION [POINT]"
@@ -31,6 +32,7 @@ table Verb | usage: Str {
   unpin    | "unpin NAME"
   pins     | "pins"
   compare  | "compare TRANSACTION POINT"
+  restore  | "restore TRANSACTION POINT [REPORT]"
 }
 
 pub type SyntaxError =
@@ -76,6 +78,8 @@ pub fn parse(line: [u8]) -> Step? {
     (:unpin, [name]) => :unpin(name)
     (:pins, []) => :pins
     (:compare, [transaction, point]) => :compare(transaction, parse_point(point))
+    (:restore, [transaction, point]) => :restore(transaction, parse_point(point), none)
+    (:restore, [transaction, point, report]) => :restore(transaction, parse_point(point), report)
     else => fail SyntaxError.wrong_operands(verb.usage)
   }
 }

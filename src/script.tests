@@ -14,6 +14,8 @@ test parse {
   "unpin start"       => Step.unpin("start")
   "pins"              => Step.pins
   "compare ann start" => Step.compare("ann", :pin("start"))
+  "restore ann 2"     => Step.restore("ann", :commit(2), none)
+  "restore ann 2 ito" => Step.restore("ann", :commit(2), "ito")
   ""                  => none
   "  # begin ann"     => none
 }

@@ -59,6 +59,10 @@ pub fn perform(edit store: Store, step: Step) -> Text {
       listed = differences.map(difference => "{difference.name} {difference.change.name}")
       "{transaction} differs from commit {commit}: {listed.join(", ")}"
     }
+    :restore(transaction, point, only) => {
+      (commit, count) = store.restore(transaction, point, only)
+      "{transaction} restored {count.with_noun("report", "reports")} from commit {commit}"
+    }
   }
 }
 

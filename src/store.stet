@@ -439,6 +439,25 @@ fn Store.change_since(self, transaction: Str, name: Str, commit: CommitNumber) -
   }
 }
 
+// Puts back each report that `compare` would name, or just `only` if it's among them. Returns the
+// point's commit, and the number of reports.
+pub fn Store.restore(edit self, transaction: Str, point: Point, only: Str?) -> (CommitNumber, Int) {
+  commit = @commit_within(transaction, point)
+  if @transactions[transaction].is_read_only { fail Misuse.read_only(transaction) }
+
+  names: List<Text> = match only {
+    some(name) => if @change_since(transaction, name, commit) is none { [] } else { [name] }
+    none => @differences(transaction, commit).map(difference => copy difference.name)
+  }
+
+  // The texts are copied, since a vacuum may remove their versions before the transaction commits.
+  // They're all read first, so that a failure changes nothing.
+  var texts = Map<Text, Text?>()
+  for name in names { texts[name] = @text_at(name, commit) }
+  for name, text in take texts { @change(transaction, name, text) }
+  (commit, names.size)
+}
+
 spec fn looks_the_same(now: Index, was: Index, name: Str, snapshot: Int) -> Bool {
   finds_the_same(now, was, name, snapshot)
     and is_contested(now, name, snapshot) == is_contested(was, name, snapshot)

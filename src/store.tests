@@ -328,3 +328,40 @@ test "a report that was changed and changed back doesn't differ" {
   store.begin("ann")
   expect store.compare("ann", :commit(1)) == (1, [])
 }
+
+test "a restore counts as writes and deletes, in order of name, after the earlier changes" {
+  var store = Store.open("club")
+  for name in ["silva", "okafor", "ito"] { store.save(name, "first on {name}") }
+  store.save("silva", none)
+  store.save("adams", "young")
+  store.begin("ann")
+  store.write("ann", "okafor", "a mistake")
+
+  expect store.restore("ann", :commit(3), "ito") == (3, 0)
+  expect store.restore("ann", :commit(3), none) == (3, 3)
+  expect store.transactions["ann"].changes.map((name, text) => "{name}: {text else "deleted"}")
+    == ["okafor: first on okafor", "adams: deleted", "silva: first on silva"]
+}
+
+test "a read-only transaction can't restore, even if nothing differs" {
+  var store = store_with_two_scouts()
+  _ = store.begin_at("old", :commit(1))
+  expect store.restore(
+    "old",
+    :commit(each(0, 1)),
+    each(none, some("okafor")),
+  ) fails Misuse.read_only("old")
+}
+
+test "a restore that meets damage puts nothing back" {
+  var store = Store.open("club")
+  for text in ["first", "second"] {
+    for name in ["okafor", "silva"] { store.save(name, text) }
+  }
+
+  store.begin("ann")
+  place = store.versions_of("silva")[0].place
+  io.open_to_write("club/reports.log").write_at(place.offset + place.size - 1, "?")
+  expect store.restore("ann", :commit(2), none) fails LogError.damaged(_)
+  expect store.read("ann", "okafor") == "second"
+}
