@@ -16,6 +16,15 @@ fn expect_answers(dialogue: [(Text, Text)]) {
     == CommandResult { stdout: lines(dialogue.map(pair => pair.1)) }
 }
 
+// The same, for a script that goes on with the `rest` and stops at the first of them.
+fn expect_answers_until(rest: [Text], message: Str, dialogue: [(Text, Text)]) {
+  expect run_script(dialogue.map(pair => pair.0) + rest) == CommandResult {
+    exit_code: 1,
+    stdout: lines(dialogue.map(pair => pair.1)),
+    stderr: "scout: line {dialogue.size + 1}: {message}\n",
+  }
+}
+
 // Runs one step, which has to be a mistake.
 fn expect_mistake(step: Text, message: Str) {
   expect run_script([step]) == CommandResult { exit_code: 1, stderr: "scout: line 1: {message}\n" }
@@ -255,5 +264,193 @@ test "compare lists the differences by name, with the transaction's own changes"
       stdout: "old began at commit 1\nold matches commit 1\n",
       stderr: "scout: line 3: commit 2 is later than old's snapshot, which is commit 1\n",
     }
+  })
+}
+
+test "a report that was overwritten by mistake is read and restored" with scenarios {
+  with_tool(() => {
+    expect_answers([
+      ("begin ann", "ann began"),
+      ("write ann okafor Quick feet", "ann wrote okafor"),
+      ("write ann silva Good in the air", "ann wrote silva"),
+      ("commit ann", "ann committed"),
+      ("begin bo", "bo began"),
+      ("write bo okafor Pasted by mistake", "bo wrote okafor"),
+      ("write bo silva Good in the air, slow to turn", "bo wrote silva"),
+      ("commit bo", "bo committed"),
+      ("begin old 1", "old began at commit 1"),
+      ("read old okafor", "old read okafor: Quick feet"),
+      ("commit old", "old committed"),
+      ("begin bo", "bo began"),
+      ("restore bo 1 okafor", "bo restored 1 report from commit 1"),
+      ("restore bo 1 okafor", "bo restored 0 reports from commit 1"),
+      ("read bo okafor", "bo read okafor: Quick feet"),
+      ("commit bo", "bo committed"),
+      ("versions okafor", "okafor: written by commit 1, written by commit 2, written by commit 3"),
+      ("begin cy", "cy began"),
+      ("compare cy 1", "cy differs from commit 1: silva changed"),
+      ("compare cy 3", "cy matches commit 3"),
+      ("compare cy 0", "cy differs from commit 0: okafor added, silva added"),
+      ("pins", "no pins"),
+      ("# The script ends.", "cy abandoned"),
+    ])
+  })
+}
+
+test "a pin keeps its commit through vacuums and later runs, until it's dropped" with scenarios {
+  with_tool(() => {
+    expect_answers([
+      ("pin start", "pinned start at commit 0"),
+      ("begin ann", "ann began"),
+      ("write ann okafor Quick feet", "ann wrote okafor"),
+      ("write ann silva Good in the air", "ann wrote silva"),
+      ("commit ann", "ann committed"),
+      ("begin ann", "ann began"),
+      ("write ann okafor Left side improved", "ann wrote okafor"),
+      ("pin deadline", "pinned deadline at commit 1"),
+      ("write ann trial One match only", "ann wrote trial"),
+      ("commit ann", "ann committed"),
+      ("begin ann", "ann began"),
+      ("write ann okafor Sign him", "ann wrote okafor"),
+      ("write ann ito Reads the game", "ann wrote ito"),
+      ("delete ann silva", "ann deleted silva"),
+      ("delete ann trial", "ann deleted trial"),
+      ("commit ann", "ann committed"),
+      ("vacuum", "vacuum removed 3 versions"),
+      ("versions okafor", "okafor: written by commit 1, written by commit 3"),
+      ("versions silva", "silva: written by commit 1, deleted by commit 3"),
+      ("versions trial", "trial has no versions"),
+      ("pins", "pins: deadline at commit 1, start at commit 0"),
+    ])
+
+    expect_answers([
+      ("vacuum", "vacuum removed 0 versions"),
+      ("begin now", "now began"),
+      (
+        "compare now deadline",
+        "now differs from commit 1: ito added, okafor changed, silva deleted",
+      ),
+      ("abandon now", "now abandoned"),
+      ("pin board 1", "pinned board at commit 1"),
+      ("unpin deadline", "unpinned deadline"),
+      ("begin old board", "old began at commit 1"),
+      ("unpin board", "unpinned board"),
+      ("vacuum", "vacuum removed 0 versions"),
+      ("list old", "old sees: okafor silva"),
+      ("read old okafor", "old read okafor: Quick feet"),
+      ("read old ito", "old found no ito"),
+      ("commit old", "old committed"),
+      ("vacuum", "vacuum removed 3 versions"),
+      ("versions silva", "silva has no versions"),
+    ])
+
+    expect_answers_until(
+      ["begin c 1", "list c"],
+      "commit 1 is out of reach, but all from commit 3 on are in reach",
+      [
+        ("pins", "pins: start at commit 0"),
+        ("begin a 0", "a began at commit 0"),
+        ("list a", "a sees no reports"),
+        ("begin b 3", "b began at commit 3"),
+        ("list b", "b sees: ito okafor"),
+      ],
+    )
+  })
+}
+
+test "a restore loses a conflict only over a report that it put back" with scenarios {
+  with_tool(() => {
+    expect_answers([
+      ("begin ann", "ann began"),
+      ("write ann ito Reads the game", "ann wrote ito"),
+      ("write ann okafor Quick feet", "ann wrote okafor"),
+      ("write ann silva Good in the air", "ann wrote silva"),
+      ("commit ann", "ann committed"),
+      ("begin ann", "ann began"),
+      ("write ann silva Wrong player", "ann wrote silva"),
+      ("delete ann okafor", "ann deleted okafor"),
+      ("write ann adams Wrong club", "ann wrote adams"),
+      ("commit ann", "ann committed"),
+      ("pin good 1", "pinned good at commit 1"),
+      ("begin ann", "ann began"),
+      ("begin bo", "bo began"),
+      ("restore ann good", "ann restored 3 reports from commit 1"),
+      ("write bo silva Slow to turn", "bo wrote silva"),
+      ("write bo okafor Seen again", "bo wrote okafor"),
+      ("commit bo", "bo committed"),
+      ("commit ann", "ann saved nothing: conflict on okafor"),
+      ("begin ann", "ann began"),
+      ("begin bo", "bo began"),
+      ("write ann berg Not yet saved", "ann wrote berg"),
+      ("restore ann good", "ann restored 4 reports from commit 1"),
+      ("compare ann good", "ann matches commit 1"),
+      ("write bo ito Captain material", "bo wrote ito"),
+      ("commit bo", "bo committed"),
+      ("commit ann", "ann committed"),
+      ("begin cy", "cy began"),
+      ("list cy", "cy sees: ito okafor silva"),
+      ("compare cy good", "cy differs from commit 1: ito changed"),
+      ("# The script ends.", "cy abandoned"),
+    ])
+  })
+}
+
+test "a restore that isn't committed yet outlasts its pin and a vacuum" with scenarios {
+  with_tool(() => {
+    expect_answers([
+      ("begin ann", "ann began"),
+      ("write ann okafor Quick feet", "ann wrote okafor"),
+      ("commit ann", "ann committed"),
+      ("pin ann", "pinned ann at commit 1"),
+      ("begin ann", "ann began"),
+      ("write ann okafor Pasted by mistake", "ann wrote okafor"),
+      ("commit ann", "ann committed"),
+      ("begin ann", "ann began"),
+      ("restore ann ann", "ann restored 1 report from commit 1"),
+      ("unpin ann", "unpinned ann"),
+      ("vacuum", "vacuum removed 1 version"),
+      ("commit ann", "ann committed"),
+      ("versions okafor", "okafor: written by commit 2, written by commit 3"),
+      ("begin bo", "bo began"),
+      ("read bo okafor", "bo read okafor: Quick feet"),
+      ("compare bo 2", "bo differs from commit 2: okafor changed"),
+      ("# The script ends.", "bo abandoned"),
+    ])
+  })
+}
+
+test "the past can be read after an idle vacuum, but not changed" with scenarios {
+  with_tool(() => {
+    expect_answers_until(
+      ["write old okafor Changing the past", "commit old"],
+      "transaction old is read-only",
+      [
+        ("begin ann", "ann began"),
+        ("write ann okafor Quick feet", "ann wrote okafor"),
+        ("commit ann", "ann committed"),
+        ("begin ann", "ann began"),
+        ("write ann silva Good in the air", "ann wrote silva"),
+        ("commit ann", "ann committed"),
+        ("vacuum", "vacuum removed 0 versions"),
+        ("begin old 1", "old began at commit 1"),
+        ("list old", "old sees: okafor"),
+      ],
+    )
+  })
+}
+
+test "a transaction can't restore from a point that's later than its snapshot" with scenarios {
+  with_tool(() => {
+    expect_answers_until(
+      ["restore bo today okafor", "read bo okafor"],
+      "commit 1 is later than bo's snapshot, which is commit 0",
+      [
+        ("begin bo", "bo began"),
+        ("begin ann", "ann began"),
+        ("write ann okafor Quick feet", "ann wrote okafor"),
+        ("commit ann", "ann committed"),
+        ("pin today", "pinned today at commit 1"),
+      ],
+    )
   })
 }
