@@ -3,7 +3,7 @@ import io
 import system { FakeDisk }
 import ./frame
 import ./log { LogError, default_buffer_size }
-import ./store { Store }
+import ./store { Misuse, Store }
 
 with Fs, Disk, FileInfo, FileControl = FakeDisk.new()
 
@@ -240,4 +240,106 @@ test "a store that has lost its log isn't passed off as new while any report is 
 
 fn folder_contents() -> List<(Text, List<u8>)> {
   io.list_names("club").map(name => (copy name, io.read("club/{name}")))
+}
+
+type PinStep = commit(round: Int) | pin(name: Text, round: Int) | unpin(name: Text) | vacuum
+
+// A long name spans disk blocks, so that a power cut can tear its pin.
+const long_name = "deadline".repeat(600)
+
+const pin_steps: List<PinStep> = [
+  :commit(1),
+  :pin(long_name, 1),
+  :commit(2),
+  :commit(3),
+  :pin("board", 2),
+  :unpin(long_name),
+  :vacuum,
+  :pin("copy", 2),
+  :unpin("board"),
+]
+
+const pin_changes = 90  // enough to reach every change of those steps
+
+// Returns how many of the steps were acknowledged before a failure.
+fn take_pin_steps(buffer_size: Size) -> Int {
+  var acknowledged = 0
+  {
+    var store = Store.open("club", buffer_size)
+    for step in pin_steps {
+      match step {
+        :commit(round) => commit_round(edit store, round)
+        :pin(name, round) => _ = store.pin(name, :commit(round))
+        :unpin(name) => store.unpin(name)
+        :vacuum => _ = store.vacuum()
+      }
+
+      acknowledged += 1
+    }
+  } catch io.Error(_) {}
+
+  acknowledged
+}
+
+fn pins_after(step_count: Int) -> Map<Text, Int> {
+  var pins = Map<Text, Int>()
+  for step in pin_steps.first_items(step_count) {
+    if step is :pin(name, round) { pins[name] = round }
+    if step is :unpin(name) { pins.swap_remove(name) }
+  }
+
+  pins
+}
+
+// Reopens the store, and returns its pins. Each round has to be shown whole, or else be refused for
+// the vacuum's sake.
+fn recovered_pins() -> Map<Text, Int> {
+  last_round = recovered_round()
+  var store = Store.open("club")
+  pins = Map.of(store.pins().entry_list(), pin => (copy pin.key, Int(pin.value)))
+  is_vacuumed = store.versions_of("okafor").first()?.commit != 1
+  for round in 1..=last_round {
+    if is_vacuumed and round < last_round and not pins.values().has(round) {
+      expect store.begin_at("old", :commit(round)) fails Misuse.out_of_reach(_, _)
+      continue
+    }
+
+    _ = store.begin_at("old", :commit(round))
+    for prospect in prospects {
+      expect store.read("old", prospect) == text_of(prospect, round)
+    }
+
+    store.abandon("old")
+  }
+
+  pins
+}
+
+// The step that was under way may have happened too. Whatever is found has to stay.
+fn expect_pins(acknowledged: Int) {
+  pins = recovered_pins()
+  expect pins == pins_after(acknowledged) or pins == pins_after(acknowledged + 1)
+  Disk.restart(0)
+  expect recovered_pins() == pins
+}
+
+test "the tests of pins stop their steps at every change" {
+  expect take_pin_steps(each(buffer_sizes)) == pin_steps.size
+  expect Disk.changes_tried <= pin_changes
+}
+
+test "a power cut loses no acknowledged pin or unpinning, and no version that a pin sees" {
+  Disk.garbles_torn_writes = true
+  Disk.power_loss_after = each(0..=pin_changes)
+  acknowledged = take_pin_steps(each(buffer_sizes))
+  Disk.restart(each(0, 1, 2, 3, tearing_seed))
+  expect_pins(acknowledged)
+}
+
+test "nor does a write or a sync that fails among those steps" {
+  Disk.failing_changes = [each(0..=pin_changes)]
+  acknowledged = take_pin_steps(each(buffer_sizes))
+  Disk.failing_changes = []
+  if each(false, true) { Disk.drop_cache() }
+  expect_pins(acknowledged)
 }
