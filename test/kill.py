@@ -1,5 +1,5 @@
 #!/usr/bin/env python3
-"""Kills the built program, $PROGRAM, at random moments as it recovers, commits and vacuums."""
+"""Kills the built program, $PROGRAM, at random moments as it recovers, commits, pins and vacuums."""
 import os
 import random
 import subprocess
@@ -10,6 +10,7 @@ PROSPECTS = ["ito", "okafor", "silva"]
 KILLS = 100
 BUFFER_SIZE = 1 << 20
 LARGE_COMMIT_KILLS = 5
+PINNING_KILLS = 50
 
 
 def reports_of(revision):
@@ -35,14 +36,20 @@ def write_script(first_revision):
                 script.write("vacuum\n")
 
 
-def run_and_kill(answers_first):
-    """Kills a run soon after it has given that many answers. Returns the commits acknowledged."""
-    with subprocess.Popen([PROGRAM, "club", "script"], stdout=subprocess.PIPE, text=True) as run:
+def answers_before_kill(store, answers_first):
+    """Kills a run soon after it has given that many answers, and returns all that it gave."""
+    with subprocess.Popen([PROGRAM, store, "script"], stdout=subprocess.PIPE, text=True) as run:
         answers = [run.stdout.readline() for _ in range(answers_first)]
         time.sleep(random.uniform(0, 0.006))
         run.kill()
         answers += run.stdout.readlines()
     assert run.returncode in (0, -9), run.returncode
+    return answers
+
+
+def run_and_kill(answers_first):
+    """Returns the number of commits that were acknowledged before the kill."""
+    answers = answers_before_kill("club", answers_first)
     assert "dee committed\n" not in answers
     return answers.count("ann committed\n")
 
@@ -80,6 +87,36 @@ def kill_small_commits():
     print(f"{revision} commits survived {2 * KILLS} kills")
 
 
+def kill_pinning():
+    """Each revision is pinned, and the one before it is then unpinned and vacuumed away."""
+    def commit(revision):
+        return f"begin ann\nwrite ann okafor {revision}\ncommit ann\n"
+
+    answers_to("pinned", commit(1) + "pin deadline\n")
+    for _ in range(PINNING_KILLS):
+        last = int(answers_to("pinned", "begin cy\nread cy okafor\n")[1].split()[-1])
+        answers_to("pinned", f"pin r{last}\n")
+        with open("script", "w") as script:
+            for revision in range(last + 1, last + 200):
+                script.write(f"{commit(revision)}pin r{revision}\nunpin r{revision - 1}\nvacuum\n")
+        answers = answers_before_kill("pinned", random.randrange(40))
+
+        # The pins after each change to them. One more may have been saved than was answered.
+        states = [[last + i // 2, last + (i + 1) // 2] for i in range(400)]
+        done = sum(answer.startswith(("pinned", "unpinned")) for answer in answers)
+        listed = answers_to("pinned", "pins\n")[0].removeprefix("pins: ").split(", ")
+        pins = {pin.split()[0]: int(pin.split()[-1]) for pin in listed}
+        expected = [{"deadline": 1, **{f"r{n}": n for n in state}} for state in states]
+        assert pins in expected[done:done + 2], (pins, last, done)
+
+        for name, revision in pins.items():
+            read = answers_to("pinned", f"vacuum\nbegin old {name}\nread old okafor\n")[2]
+            assert read == f"old read okafor: {revision}", (name, read)
+        answers_to("pinned", "".join(f"unpin {name}\n" for name in pins if name != "deadline"))
+
+    print(f"the pins survived {PINNING_KILLS} kills")
+
+
 def kill_large_commits():
     """Kills a 60 MB commit once some of its buffers have reached the file."""
     names = [f"p{i:03}" for i in range(600)]
@@ -111,4 +148,5 @@ def kill_large_commits():
 
 
 kill_small_commits()
+kill_pinning()
 kill_large_commits()

@@ -1,5 +1,5 @@
 #!/usr/bin/env python3
-"""Runs the built program, $PROGRAM, on many reports, a long chain, many readers and a long text."""
+"""Runs the built program, $PROGRAM, on many reports, readers and pins, a long chain and text."""
 import os
 import subprocess
 
@@ -44,6 +44,44 @@ def long_chain(length):
     assert answers[len(steps) + 1:][:len(readers)] == [f"r{i} read okafor: {i}" for i in readers]
 
 
+def large_restore(count):
+    names = sorted(f"p{i}" for i in range(count))
+    run("restored", [*commit((name, f"on {name}") for name in names), "pin deadline"])
+    run("restored", [*commit((name, "a mistake") for name in names), "vacuum"])
+
+    one_by_one = [f"restore bo deadline {name}" for name in names[:count // 2]]
+    answers = run("restored", [
+        "begin bo", "compare bo deadline", *one_by_one, "restore bo deadline",
+        "unpin deadline", "vacuum", "compare bo 2", "commit bo",
+    ])
+    changed = ", ".join(f"{name} changed" for name in names)
+    assert answers == [
+        "bo began",
+        f"bo differs from commit 1: {changed}",
+        *["bo restored 1 report from commit 1"] * len(one_by_one),
+        f"bo restored {count - len(one_by_one):,} reports from commit 1",
+        "unpinned deadline",
+        f"vacuum removed {count:,} versions",
+        f"bo differs from commit 2: {changed}",
+        "bo committed",
+    ]
+    answers = run("restored", ["begin cy", *(f"read cy {name}" for name in names)])
+    assert answers[1:-1] == [f"cy read {name}: on {name}" for name in names]
+
+
+def many_pins(length):
+    steps = []
+    for i in range(1, length + 1):
+        steps += commit([("okafor", i)])
+        if i % 2 == 0:
+            steps.append(f"pin p{i}")
+    assert run("pins", [*steps, "vacuum"])[-1] == f"vacuum removed {length // 2:,} versions"
+
+    pinned = range(2, length + 1, 2)
+    steps = [step for i in pinned for step in (f"begin r {i}", "read r okafor", "abandon r")]
+    assert run("pins", steps)[1::3] == [f"r read okafor: {i}" for i in pinned]
+
+
 def long_text(size):
     text = "quick " * (size // 6) + "feet"
     run("long", commit([("okafor", "draft")]) + commit([("okafor", text)]))
@@ -52,4 +90,6 @@ def long_text(size):
 
 many_reports(200_000)
 long_chain(2_000)
+large_restore(100_000)
+many_pins(2_000)
 long_text(20_000_000)
