@@ -382,6 +382,8 @@ pub fn Log.commit(edit self, changes: Map<Text, Text?>) -> Map<Text, Version> {
 pub fn Log.pin(edit self, name: Str, commit: CommitNumber) {
   require not @pins.has(name) and commit <= @last_commit
 
+  claim if succeeds { Log.save_alone(_, :pin(name, commit)) returned _ }
+
   @save_alone(:pin(name, commit))
   @pins[name] = commit
 }
@@ -390,11 +392,24 @@ pub fn Log.pin(edit self, name: Str, commit: CommitNumber) {
 pub fn Log.unpin(edit self, name: Str) {
   require @pins.has(name)
 
+  claim if succeeds { Log.save_alone(_, :unpin(name)) returned _ }
+
   @save_alone(:unpin(name))
   @pins.swap_remove(name)
 }
 
 fn Log.save_alone(edit self, entry: Entry) {
+  // The mark moves once, after the entry was added, and every write is synced before it returns.
+  claim set_mark.calls.size <= 1
+  claim before set_mark(_, _) { last Writer.add(_, added) returned _ and added == entry }
+  claim if succeeds { set_mark returned _ }
+  claim if succeeds {
+    after io.File.write_at(_, _, _) returned _ { io.File.sync returned _ }
+  }
+
+  claim before io.File.write_at(_, _, _) { Log.check_in_place returned _ }
+  claim stops_at_failure(self, old self, fails)
+
   if @has_failed { fail LogError.needs_reopening }
   @has_failed = true
   @check_in_place()

@@ -69,6 +69,35 @@ pub program_only type Store {
       }
     }
   }
+  // No pin moves, and only unpinning drops one.
+  claim every method {
+    every name, commit in (old self).log.pins {
+      @log.pins.get(name) == commit or Log.unpin(_, name) returned _
+    }
+  }
+
+  // A commit that's in reach has been ever since it was made, and has the versions that it had
+  // then.
+  claim every method {
+    every commit: CommitNumber {
+      if commit <= (old self).log.last_commit and is_in_reach(@log, commit) {
+        is_in_reach((old self).log, commit)
+          and every name: Text { finds_the_same(@index, (old self).index, name, commit) }
+      }
+    }
+  }
+
+spec fn is_in_reach(log: Log, commit: Int) -> Bool {
+  log.horizon <= commit <= log.last_commit or any _, pinned in log.pins { pinned == commit }
+}
+
+// The commit that a point stands for, or none if it can't be used.
+spec fn commit_of(log: Log, point: Point) -> CommitNumber? {
+  match point {
+    :pin(name) => log.pins.get(name)
+    :commit(commit) => if is_in_reach(log, commit) { commit } else { none }
+  }
+}
 
 // A commit has at most one version of a report, so its number says which version a snapshot finds.
 spec fn finds_the_same(now: Index, was: Index, name: Str, snapshot: Int) -> Bool {
@@ -126,6 +155,18 @@ pub fn Store.begin(edit self, transaction: Str) {
 
 // Begins a read-only transaction that sees a point, and returns that point's commit.
 pub fn Store.begin_at(edit self, transaction: Str, point: Point) -> CommitNumber {
+  claim fails == ((old @transactions).has(transaction) or commit_of(@log, point) is none)
+  claim if succeeds {
+    result == commit_of(@log, point)
+      and @transactions.get(transaction) is some(work)
+      and work.snapshot == result
+      and work.is_read_only
+  }
+
+  claim others_are_kept(self, old self, transaction) and saves_nothing(self, old self)
+  claim if fails { identical(@transactions, old @transactions) }
+  claim never uses files
+
   if @transactions.has(transaction) { fail Misuse.already_open(transaction) }
   snapshot = @commit_at(point)
   @transactions[transaction] = Transaction { snapshot, is_read_only: true }
@@ -361,6 +402,8 @@ pub fn Store.open_transactions(self) -> List<Text> { @transactions.keys().sorted
 
 // Returns a point's commit, unless vacuum may have removed a version that was seen there.
 fn Store.commit_at(self, point: Point) -> CommitNumber {
+  claim if succeeds { result == commit_of(@log, point) } else { commit_of(@log, point) is none }
+
   match point {
     :pin(name) => @log.pins.get(name) else fail Misuse.unknown_pin(name)
     :commit(commit) => {
@@ -374,8 +417,34 @@ fn Store.commit_at(self, point: Point) -> CommitNumber {
   }
 }
 
+// True if no transaction, version, commit number or other pin has changed.
+spec fn changes_only_pin(now: Store, was: Store, name: Str) -> Bool {
+  identical(now.transactions, was.transactions)
+    and identical(now.index, was.index)
+    and now.log.last_commit == was.log.last_commit
+    and now.log.horizon == was.log.horizon
+    and every other: Text {
+      other == name or now.log.pins.get(other) == was.log.pins.get(other)
+    }
+}
+
 // Durably names a point, or else the last commit, and returns the commit's number.
 pub fn Store.pin(edit self, name: Str, point: Point?) -> CommitNumber {
+  claim never uses files except [
+    io.Folder.stat,
+    io.File.stat,
+    io.File.read_exact,
+    io.File.write_at,
+    io.File.sync,
+  ]
+
+  spec wanted = commit_of(old @log, point else :commit(old @log.last_commit))
+  claim fails == ((old @log.pins).has(name) or wanted is none or Log.pin failed _)
+  claim if (old @log.pins).has(name) or wanted is none { saves_nothing(self, old self) }
+  claim if succeeds { result == wanted and Log.pin(_, name, result) returned _ }
+  claim if succeeds { @log.pins.get(name) == result }
+  claim changes_only_pin(self, old self, name)
+
   if @log.pins.has(name) { fail Misuse.already_pinned(name) }
   commit = @commit_at(point else :commit(@log.last_commit))
   @log.pin(name, commit)
@@ -383,6 +452,19 @@ pub fn Store.pin(edit self, name: Str, point: Point?) -> CommitNumber {
 }
 
 pub fn Store.unpin(edit self, name: Str) {
+  claim never uses files except [
+    io.Folder.stat,
+    io.File.stat,
+    io.File.read_exact,
+    io.File.write_at,
+    io.File.sync,
+  ]
+
+  claim fails == (not (old @log.pins).has(name) or Log.unpin failed _)
+  claim if not (old @log.pins).has(name) { saves_nothing(self, old self) }
+  claim if succeeds { Log.unpin(_, name) returned _ and not @log.pins.has(name) }
+  claim changes_only_pin(self, old self, name)
+
   if not @log.pins.has(name) { fail Misuse.unknown_pin(name) }
   @log.unpin(name)
 }
@@ -500,6 +582,8 @@ pub fn Store.vacuum(edit self) -> Int {
   claim identical(@transactions, old @transactions) and @log.last_commit == old @log.last_commit
   claim if fails { identical(@index, old @index) }
   claim if succeeds and result == 0 { Log.rewrite never called }
+  claim identical(@log.pins, old @log.pins)
+  claim @log.horizon == if succeeds and result != 0 { @log.last_commit } else { old @log.horizon }
 
   kept = @index_after_vacuum()
   removed = @index.version_count() - kept.version_count()
@@ -518,6 +602,11 @@ fn Store.index_after_vacuum(self) -> Index {
           or result.has_changed_since(name, work.snapshot)
             == @index.has_changed_since(name, work.snapshot))
     }
+  }
+
+  // Each pin sees the same versions.
+  claim every _, commit in @log.pins {
+    every name: Text { result.find(name, commit) == @index.find(name, commit) }
   }
 
   // No old text stays unless an open transaction or a pin sees it.
