@@ -141,6 +141,15 @@ pub fn Chain.pruned(self, readers: Snapshots, writers: Snapshots) -> Chain {
       or any snapshot in readers.ascending { seen(@versions, snapshot) == version }
   }
 
+  // A deletion stays only to hide a text that stays, or to show a writer its conflict.
+  claim every i in 0..result.versions.size {
+    version = result.versions[i]
+    not version.is_deletion
+      or (i > 0 and not result.versions[i - 1].is_deletion)
+      or (version == @versions.last()
+        and any snapshot in writers.ascending { snapshot < version.commit })
+  }
+
   var kept = List<Version>()
   for i, version in @versions {
     invariant every earlier in kept { @versions[..i].has(earlier) }

@@ -268,6 +268,22 @@ fn Store.change(edit self, transaction: Str, name: Str, take text: Text?) {
   writer.changes[name] = text
 }
 
+// Makes each of the changes in turn.
+fn Store.change_all(edit self, transaction: Str, take texts: Map<Text, Text?>) {
+  require @transactions.get(transaction) is some(writer) and not writer.is_read_only
+
+  claim others_are_kept(self, old self, transaction) and saves_nothing(self, old self)
+  claim @transactions.get(transaction) is some(work)
+    and (old @transactions).get(transaction) is some(earlier)
+    and every name: Text {
+      work.changes.get(name)
+        == if (old texts).has(name) { (old texts).get(name) } else { earlier.changes.get(name) }
+    }
+
+  edit changes = @transactions[transaction].changes
+  for name, text in take texts { changes[name] = text }
+}
+
 // Ends the transaction, and saves nothing.
 pub fn Store.abandon(edit self, transaction: Str) {
   claim succeeds == (old @transactions).has(transaction)
@@ -476,8 +492,39 @@ pub type Change = added | changed | deleted
 
 pub data Difference { name: Text, change: Change }
 
+spec fn Store.can_compare(self, transaction: Str, point: Point) -> Bool {
+  @transactions.get(transaction) is some(work)
+    and commit_of(@log, point) is some(commit)
+    and commit <= work.snapshot
+}
+
+// True if the change fits whether the report was there at the commit, and whether it's seen now.
+spec fn Store.is_possible(self, transaction: Str, name: Str, commit: Int, change: Change?) -> Bool {
+  was_there = seen(@index.history(name), commit) is not none
+  is_there = @transactions.get(transaction) is some(work) and work.sees(name, @index)
+  match change {
+    some(:added) => is_there and not was_there
+    some(:deleted) => was_there and not is_there
+    some(:changed) => was_there and is_there
+    none => was_there == is_there
+  }
+}
+
+// True if each difference is possible, and every report that was added or deleted is among them.
+spec fn Store.is_listed(self, transaction: Str, commit: Int, differences: [Difference]) -> Bool {
+  (every found in differences { @is_possible(transaction, found.name, commit, found.change) })
+    and every name: Text {
+      @is_possible(transaction, name, commit, none)
+        or any found in differences { found.name == name }
+    }
+}
+
 // Returns a point's commit, and how what the transaction sees differs from it, sorted by name.
 pub fn Store.compare(self, transaction: Str, point: Point) -> (CommitNumber, List<Difference>) {
+  claim if succeeds { result.0 == commit_of(@log, point) }
+  claim if succeeds { @is_listed(transaction, result.0, result.1) }
+  claim fails == (not @can_compare(transaction, point) or Log.read failed _)
+
   commit = @commit_within(transaction, point)
   (commit, @differences(transaction, commit))
 }
@@ -494,9 +541,25 @@ fn Store.commit_within(self, transaction: Str, point: Point) -> CommitNumber {
 }
 
 fn Store.differences(self, transaction: Str, commit: CommitNumber) -> List<Difference> {
+  claim if succeeds { @is_listed(transaction, commit, result) }
+
   unsaved = @transactions[transaction].changes.keys().filter(name => not @index.chains.has(name))
+  names = @index.chains.keys() + unsaved
+  prove every name: Text {
+    names.has(name) or @is_possible(transaction, name, commit, none)
+  }
+
   var differences = List<Difference>()
-  for name in @index.chains.keys() + unsaved {
+  for i, name in names {
+    invariant every found in differences {
+      @is_possible(transaction, found.name, commit, found.change)
+    }
+
+    invariant every done in names[..i] {
+      @is_possible(transaction, done, commit, none)
+        or any found in differences { found.name == done }
+    }
+
     if @change_since(transaction, name, commit) is some(change) {
       differences.push(Difference { name, change })
     }
@@ -508,6 +571,8 @@ fn Store.differences(self, transaction: Str, commit: CommitNumber) -> List<Diffe
 
 // Returns none if the transaction sees the report just as it stood at the commit.
 fn Store.change_since(self, transaction: Str, name: Str, commit: CommitNumber) -> Change? {
+  claim if succeeds { @is_possible(transaction, name, commit, result) }
+
   work = @transactions[transaction]
   is_same_version =
     not work.changes.has(name) and @index.find(name, work.snapshot) == @index.find(name, commit)
@@ -521,9 +586,39 @@ fn Store.change_since(self, transaction: Str, name: Str, commit: CommitNumber) -
   }
 }
 
+// True if the text is what the log gave for this version, or there's neither.
+spec fn was_fetched(name: Str, found: Version?, text: Text?) -> Bool {
+  if found is none {
+    text is none
+  } else {
+    any Log.read(_, report, version) returned record {
+      report == name and version == found and record.text == text
+    }
+  }
+}
+
 // Puts back each report that `compare` would name, or just `only` if it's among them. Returns the
 // point's commit, and the number of reports.
 pub fn Store.restore(edit self, transaction: Str, point: Point, only: Str?) -> (CommitNumber, Int) {
+  spec is_allowed = (old self).may_write(transaction) and (old self).can_compare(transaction, point)
+  claim fails == (not is_allowed or Log.read failed _)
+  claim if succeeds { result.0 == commit_of(@log, point) }
+  claim others_are_kept(self, old self, transaction) and saves_nothing(self, old self)
+  claim if fails { identical(@transactions, old @transactions) }
+  claim never uses files except [io.File.read_exact]
+
+  // All that it does is to note changes, as a write or a delete would, with what the point has.
+  claim if succeeds {
+    @transactions.get(transaction) is some(work)
+      and (old @transactions).get(transaction) is some(earlier)
+      and every name: Text {
+        work.changes.get(name) == earlier.changes.get(name)
+          or ((only is none or only == name)
+            and work.changes.get(name) is some(text)
+            and was_fetched(name, @index.find(name, result.0), text))
+      }
+  }
+
   commit = @commit_within(transaction, point)
   if @transactions[transaction].is_read_only { fail Misuse.read_only(transaction) }
 
@@ -535,8 +630,15 @@ pub fn Store.restore(edit self, transaction: Str, point: Point, only: Str?) -> (
   // The texts are copied, since a vacuum may remove their versions before the transaction commits.
   // They're all read first, so that a failure changes nothing.
   var texts = Map<Text, Text?>()
-  for name in names { texts[name] = @text_at(name, commit) }
-  for name, text in take texts { @change(transaction, name, text) }
+  for name in names {
+    invariant every done, text in texts {
+      (only is none or only == done) and was_fetched(done, @index.find(done, commit), text)
+    }
+
+    texts[name] = @text_at(name, commit)
+  }
+
+  @change_all(transaction, texts)
   (commit, names.size)
 }
 
