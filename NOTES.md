@@ -49,8 +49,8 @@ None.
 - A write that fails ends the run. If it was a commit's, that commit is there on reopening whole or
   not at all.
 - A run stays with the store that it opened, even if the folder is renamed or a link to it is changed.
-- If the log is moved, replaced or resized during a run, the next step that would change it
-  fails, and leaves the files alone. So a backup should be restored between runs.
+- If the log is moved, replaced or resized during a run, the next step that would change it fails, and
+  leaves the files alone. So a backup should be restored between runs.
 - The folder may be reached through a link, but a reports.log that's a symbolic link is refused.
 - Folders that share a log by a hard link are one store, open to one run at a time, until a vacuum
   gives one of them a new file. So `cp -al` doesn't make a backup.

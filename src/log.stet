@@ -497,5 +497,5 @@ fn Writer.save(edit self) {
   @unwritten.extend(mark_for(end))
   @flush()
   set_mark(@file, end)
-  @written_size = end  // The next commit overwrites the mark's copy.
+  @written_size = end  // The next entry overwrites the mark's copy.
 }

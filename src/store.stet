@@ -75,9 +75,7 @@ pub program_only type Store {
       @log.pins.get(name) == commit or Log.unpin(_, name) returned _
     }
   }
-
-  // A commit that's in reach has been ever since it was made, and has the versions that it had
-  // then.
+  // A commit that's in reach has always been so, and has the versions that it always had.
   claim every method {
     every commit: CommitNumber {
       if commit <= (old self).log.last_commit and is_in_reach(@log, commit) {
