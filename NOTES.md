@@ -1,7 +1,10 @@
 # Notes
 
 ## Open questions
-None.
+- What should `vacuum keep N` do when an earlier vacuum has already put some of the last N commits out
+  of reach? The ticket says that all from the earliest spared commit are then in reach, but those may
+  have lost versions, and showing them would break rule 8. So they stay out of reach. What's left of
+  their versions is still kept, as the ticket says, though without a pin nobody can read it.
 
 ## Rules that must always hold
 1. My transaction sees the store as it stood when I began, plus my own changes, and nothing else. If I
@@ -17,6 +20,10 @@ None.
    vacuums, restarts and kills.
 8. An earlier commit is shown exactly as it was, or refused. It's never shown with a version missing.
 9. A restore obeys the same conflict rule as any write or delete.
+10. `vacuum keep N` changes nothing that I could read at any of the last N commits, in this run or a
+    later one.
+11. If a vacuum is killed at any moment, the store reopens as it was before the step or as it would be
+    after it, and that includes which commits are in reach.
 
 ## Other rules
 - Reads never conflict, so two transactions that each read what the other writes may both commit.
@@ -30,9 +37,13 @@ None.
   Control characters in a text or a name are stored and printed as they are.
 - Vacuum keeps a deletion while it hides an older text that's kept, or while it's the report's newest
   version and a transaction that began before it is open and isn't read-only.
-- A vacuum that removes something puts every commit before the then last one out of reach, in later
-  runs too, and in stores from before there were pins. Such a commit can be used only while a pin is at
-  it. An open transaction that sees it carries on, but doesn't keep it in reach, even for itself.
+- `vacuum keep N` keeps just what `vacuum` would if a pin were also at each of the last N commits. It
+  spares commit 0 only if N is more than the last commit's number. N is ASCII digits, however many, may
+  have leading zeros, and is at least 1.
+- A vacuum that removes something puts every commit before the earliest that it spares out of reach, in
+  later runs too, and in stores from before there were pins. Plain `vacuum` spares only the last. Such a
+  commit can be used only while a pin is at it, and no later vacuum brings it back. An open transaction
+  that sees it carries on, but doesn't keep it in reach, even for itself.
 - A transaction that's begun at a point is read-only, even if that's the last commit. A `restore` in it
   is a mistake even if there's nothing to put back.
 - A point that's all ASCII digits is a number, and may have leading zeros. Any other word, such as `-1`,
