@@ -11,8 +11,9 @@
 // The next commit overwrites that copy. So a log that has lost its last commits doesn't end with
 // one, and can't be mistaken for an older log whose mark was torn.
 //
-// A new log's first seal is 0, and a vacuum's copy has just one, for what was then the last commit.
-// So the first seal is the horizon, even in a log from before anything asked for that.
+// The first seal is the horizon, even in a log from before anything asked for that. A new log's is
+// 0. A vacuum's copy has a seal after its versions, for what was then the last commit. If its
+// horizon is earlier, it begins with a seal for that.
 import bytes { Bytes }
 import io
 import ./chain { CommitNumber, Place, Version, are_alike }
@@ -420,10 +421,12 @@ fn Log.save_alone(edit self, entry: Entry) {
 
 // Replaces the log with one that has only the pins and the versions in `kept`, and returns those
 // versions in their new places. A crash leaves the old log or the new one. After a failure, the old
-// places can still be read.
-pub fn Log.rewrite(edit self, take kept: Index) -> Index {
+// places can still be read. `kept` has to have all that's seen from `horizon` on.
+pub fn Log.rewrite(edit self, take kept: Index, horizon: CommitNumber) -> Index {
+  require @horizon <= horizon <= @last_commit
+
   claim @last_commit == old @last_commit and identical(@pins, old @pins)
-  claim @horizon == if succeeds { @last_commit } else { old @horizon }
+  claim @horizon == if succeeds { horizon } else { old @horizon }
 
   // Copying takes a while, so the log is checked after that.
   claim before io.Folder.rename(_, _, _) {
@@ -444,7 +447,7 @@ pub fn Log.rewrite(edit self, take kept: Index) -> Index {
   if @has_failed { fail LogError.needs_reopening }
   @has_failed = true
 
-  (seal_end, end) = @save_copy(edit kept) catch e {
+  (seal_end, end) = @save_copy(edit kept, horizon) catch e {
     // The draft may be what filled the disk. If it can't be removed now, the next `open` does that.
     remove_draft(@folder) catch _ {}
     fail e
@@ -453,14 +456,15 @@ pub fn Log.rewrite(edit self, take kept: Index) -> Index {
   @writer.file = open_locked(@folder)
   @writer.written_size = end
   @seal_end = seal_end
-  @horizon = @last_commit
+  @horizon = horizon
   @has_failed = false
   kept
 }
 
-// Returns where the copy's seal and its committed bytes end.
-fn Log.save_copy(self, edit kept: Index) -> (Size, Size) {
+// Returns where the copy's last seal and its committed bytes end.
+fn Log.save_copy(self, edit kept: Index, horizon: CommitNumber) -> (Size, Size) {
   var draft = Writer.draft(@folder, @writer.buffer_size)
+  if horizon < @last_commit { _ = draft.add(:seal(horizon)) }
   kept.relocate((name, version) => draft.add(:version(@read(name, version))))
   ends = draft.finish(@last_commit, @pins)
   @check_in_place()

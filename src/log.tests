@@ -212,7 +212,7 @@ test "after a failed commit, nothing is written until the log is reopened" {
   Fs.failing_syncs = 1
   expect log.commit(one_change("okafor", "quick")) fails io.Error { .. }
   expect log.commit(one_change("silva", "tall")) fails LogError.needs_reopening
-  expect log.rewrite(Index.new()) fails LogError.needs_reopening
+  expect log.rewrite(Index.new(), 0) fails LogError.needs_reopening
   _ = take log
   expect saved_records().is_empty()
 }
@@ -225,7 +225,7 @@ test "nor after a rewrite that fails at any point" {
   failing_call = each(0..=call_count)
   Disk.failing_calls = [failing_call]
   has_failed = {
-    _ = log.rewrite(index)
+    _ = log.rewrite(index, each(1, 2))
     false
   } catch io.Error(_) {
     true
@@ -256,16 +256,18 @@ test "a draft isn't thrown away once a damaged log has been moved aside" {
   expect io.read("club/reports.draft") == copied
 }
 
-test "a rewrite moves the horizon to the last commit, and it stays there" {
+test "a rewrite moves the horizon to the commit that it's given, and it stays there" {
   _ = commit_twice()
   var (log, index) = open_with_index()
   expect log.horizon == 0
 
-  _ = log.rewrite(index)
+  horizon = each(0..=2)
+  _ = log.rewrite(index, horizon)
   _ = log.commit(one_change("ito", "brave"))
-  expect log.horizon == 2
+  expect log.horizon == horizon
   Disk.restart(0)
-  expect open_log().horizon == 2
+  expect open_log().horizon == horizon
+  expect saved_records() == both_commits + [Record { name: "ito", commit: 3, text: "brave" }]
 }
 
 // A build from before there was a horizon wrote these. Each has had three commits, and the second
@@ -296,7 +298,7 @@ test "a log from an earlier build has its horizon at its last vacuum" {
 test "pins survive a rewrite and a power cut, and take no number" {
   commit_twice_and_pin()
   var (log, index) = open_with_index()
-  if each(false, true) { _ = log.rewrite(index) }
+  if each(false, true) { _ = log.rewrite(index, each(0..=2)) }
   Disk.restart(0)
   expect open_log().pins == both_pins
   expect open_log().last_commit == 2
@@ -333,7 +335,7 @@ test "a backup isn't taken for the log, even if a pin has made up for what a rew
   _ = commit_twice()
   backup = io.read(path)
   var log = open_log()
-  _ = log.rewrite(Index.new())
+  _ = log.rewrite(Index.new(), each(1, 2))
   name = List.filled_by(backup.size, size => "x".repeat(size)).first_where(longer => {
     Fs.files[path].size + encode(:pin(longer, 2)).size == backup.size
   }) else panic("some name is just long enough")

@@ -689,7 +689,7 @@ pub fn Store.vacuum(edit self) -> Int {
   removed = @index.version_count() - kept.version_count()
   if removed == 0 { return 0 }
 
-  @index = @log.rewrite(kept)
+  @index = @log.rewrite(kept, @log.last_commit)
   removed
 }
 
