@@ -116,9 +116,15 @@ pub spec fn is_open_or_future(snapshot: Int, open: Snapshots, versions: [Version
     or every version in versions { version.commit <= snapshot }
 }
 
-// Returns what vacuum has to keep for the readers, and for any transaction that begins later. The
-// writers are those of the readers that could lose a conflict.
-pub fn Chain.pruned(self, readers: Snapshots, writers: Snapshots) -> Chain {
+// Returns what vacuum has to keep for the readers, for each commit from `first_spared` on, and for
+// any transaction that begins later. The writers are those of the readers that could lose a
+// conflict.
+pub fn Chain.pruned(
+  self,
+  readers: Snapshots,
+  writers: Snapshots,
+  first_spared: CommitNumber,
+) -> Chain {
   // No reader is disturbed, and no conflict is missed or made up.
   claim every snapshot: CommitNumber {
     if is_open_or_future(snapshot, readers, @versions) {
@@ -164,7 +170,8 @@ pub fn Chain.pruned(self, readers: Snapshots, writers: Snapshots) -> Chain {
     makes_a_difference =
       not version.is_deletion or (kept.last() is some(last) and not last.is_deletion)
     is_needed = match @versions.get(i + 1) {
-      some(next) => makes_a_difference and readers.has_between(version.commit, next.commit)
+      some(next) => makes_a_difference
+        and (first_spared < next.commit or readers.has_between(version.commit, next.commit))
       // The newest is also how a writer that began before it learns of a conflict.
       none => makes_a_difference or writers.has_between(0, version.commit)
     }

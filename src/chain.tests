@@ -34,8 +34,9 @@ fn kept_commits(
   versions: [Version],
   open: [CommitNumber],
   pinned: [CommitNumber] = [],
+  first_spared: CommitNumber = 9,
 ) -> List<Int> {
-  kept = chain_of(versions).pruned(Snapshots.of(open + pinned), Snapshots.of(open))
+  kept = chain_of(versions).pruned(Snapshots.of(open + pinned), Snapshots.of(open), first_spared)
   kept.versions.map(version => version.commit)
 }
 
@@ -65,4 +66,18 @@ test "for a reader that can't write, vacuum keeps a deletion only to hide a text
   expect kept_commits([written(1), deleted(2), written(3)], [1], pinned: [2]) == [1, 2, 3]
   expect kept_commits([written(1), deleted(2), deleted(3)], [], pinned: [1, 2]) == [1, 2]
   expect kept_commits([written(1), deleted(2), deleted(3)], [2], pinned: [1]) == [1, 2, 3]
+}
+
+test "sparing commits keeps just what a pin at each of them would" {
+  last = 5
+  var versions = List<Version>()
+  for commit in 1..=last {
+    if each(false, true) { versions.push(each(written(commit), deleted(commit))) }
+  }
+
+  open: List<CommitNumber> = [each(0..=last)]
+  first_spared = each(0..=last)
+  var pinned = List<CommitNumber>()
+  for commit in first_spared..=last { pinned.push(commit) }
+  expect kept_commits(versions, open, [], first_spared) == kept_commits(versions, open, pinned)
 }

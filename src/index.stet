@@ -96,7 +96,12 @@ pub spec fn keeps_no_unseen_text(
 }
 
 // Returns the index as vacuum should leave it. A report with no versions left is forgotten.
-pub fn Index.pruned(self, readers: Snapshots, writers: Snapshots) -> Index {
+pub fn Index.pruned(
+  self,
+  readers: Snapshots,
+  writers: Snapshots,
+  first_spared: CommitNumber,
+) -> Index {
   claim every name: Text {
     every snapshot: CommitNumber {
       if is_open_or_future(snapshot, readers, @history(name)) {
@@ -150,7 +155,7 @@ pub fn Index.pruned(self, readers: Snapshots, writers: Snapshots) -> Index {
       keeps_no_unseen_text(history_in(chains, done), @history(done), readers.ascending)
     }
 
-    kept = chain.pruned(readers, writers)
+    kept = chain.pruned(readers, writers, first_spared)
     if not kept.versions.is_empty() { chains[name] = kept }
   }
 

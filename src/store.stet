@@ -645,9 +645,13 @@ spec fn looks_the_same(now: Index, was: Index, name: Str, snapshot: Int) -> Bool
     and is_contested(now, name, snapshot) == is_contested(was, name, snapshot)
 }
 
-// Removes the versions that no pin and no open or future transaction could see, and returns their
-// number. If there are any, the commits before the last go out of reach, unless they're pinned.
-pub fn Store.vacuum(edit self) -> Int {
+// How many of the latest commits a vacuum spares.
+pub type SparedCount = Int where it >= 1
+
+// Removes the versions that no pin, none of the last `keep` commits and no open or future
+// transaction could see, and returns their number. If there are any, the commits before those go
+// out of reach, unless they're pinned.
+pub fn Store.vacuum(edit self, keep: SparedCount = 1) -> Int {
   // It goes through what was opened and locked. A path may lead to another store by now.
   claim never uses files except [
     io.Folder.create_new,
@@ -685,15 +689,17 @@ pub fn Store.vacuum(edit self) -> Int {
   claim identical(@log.pins, old @log.pins)
   claim @log.horizon == if succeeds and result != 0 { @log.last_commit } else { old @log.horizon }
 
-  kept = @index_after_vacuum()
+  first_spared = max(@log.last_commit - (keep - 1), 0)
+  kept = @index_after_vacuum(first_spared)
   removed = @index.version_count() - kept.version_count()
   if removed == 0 { return 0 }
 
-  @index = @log.rewrite(kept, @log.last_commit)
+  // A commit that's already out of reach may have lost versions, so sparing it can't bring it back.
+  @index = @log.rewrite(kept, max(first_spared, @log.horizon))
   removed
 }
 
-fn Store.index_after_vacuum(self) -> Index {
+fn Store.index_after_vacuum(self, first_spared: CommitNumber) -> Index {
   // Each open transaction reads the same versions. One that can write meets the same conflicts.
   claim every _, work in @transactions {
     every name: Text {
@@ -722,7 +728,7 @@ fn Store.index_after_vacuum(self) -> Index {
   open = @transactions.values()
   readers = open.map(work => work.snapshot) + @log.pins.values()
   writers = open.filter_map(work => if work.is_read_only { none } else { work.snapshot })
-  @index.pruned(Snapshots.of(readers), Snapshots.of(writers))
+  @index.pruned(Snapshots.of(readers), Snapshots.of(writers), first_spared)
 }
 
 // Returns the committed versions of a report that are still stored, oldest first.

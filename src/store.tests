@@ -296,6 +296,39 @@ test "a vacuum that removes nothing puts nothing out of reach" {
   expect Store.open("club").commit_at(:commit(1)) == 1
 }
 
+test "a vacuum spares the last commits, and commit 0 only if it's asked for more than there are" {
+  (keep, first_spared) = each((1, 4), (3, 2), (4, 1), (5, 0), (Int.max_value(), 0))
+  var store = Store.open("club")
+  for text in ["first", "second", "third"] { store.save("okafor", text) }
+  store.save("nobody", none)
+  expect store.vacuum(keep) > 0
+  expect store.log.horizon == first_spared and store.pins().is_empty()
+}
+
+test "sparing a commit that's already out of reach doesn't bring it back" {
+  var store = Store.open("club")
+  store.save("okafor", "quick")
+  store.save("okafor", "slow")
+  expect store.vacuum() == 1
+  store.save("nobody", none)
+  expect store.vacuum(keep: each(3, 99)) == 1
+  expect store.commit_at(:commit(1)) fails Misuse.out_of_reach(1, 2)
+
+  _ = take store
+  expect Store.open("club").commit_at(:commit(1)) fails Misuse.out_of_reach(1, 2)
+}
+
+test "what's left of such a commit is still kept, as it would be for a pin" {
+  var store = Store.open("club")
+  store.save("okafor", "first")
+  _ = store.pin("deadline", none)
+  for text in ["second", "third"] { store.save("okafor", text) }
+  expect store.vacuum() == 1
+  store.unpin("deadline")
+  expect store.vacuum(keep: 3) == 0
+  expect store.vacuum() == 1
+}
+
 test "a transaction that's begun at a point is read-only, even at the last commit" {
   var store = store_with_two_scouts()
   expect store.begin_at("ann", :commit(1)) fails Misuse.already_open("ann")
