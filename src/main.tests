@@ -454,3 +454,178 @@ test "a transaction can't restore from a point that's later than its snapshot" w
     )
   })
 }
+
+test "a spared commit can be restored from in a later run, until a vacuum passes it"
+    with scenarios {
+  with_tool(() => {
+    expect_answers([
+      ("begin ann", "ann began"),
+      ("write ann okafor Quick feet", "ann wrote okafor"),
+      ("write ann silva Good in the air", "ann wrote silva"),
+      ("commit ann", "ann committed"),
+      ("begin ann", "ann began"),
+      ("write ann okafor Left side improved", "ann wrote okafor"),
+      ("commit ann", "ann committed"),
+      ("begin ann", "ann began"),
+      ("write ann okafor Sign him", "ann wrote okafor"),
+      ("commit ann", "ann committed"),
+      ("begin ann", "ann began"),
+      ("write ann okafor Pasted by mistake", "ann wrote okafor"),
+      ("commit ann", "ann committed"),
+      ("vacuum keep 2", "vacuum removed 2 versions"),
+      ("versions okafor", "okafor: written by commit 3, written by commit 4"),
+      ("versions silva", "silva: written by commit 1"),
+      ("pins", "no pins"),
+    ])
+
+    expect_answers_until(
+      ["begin old 2"],
+      "commit 2 is out of reach, but all from commit 3 on are in reach",
+      [
+        ("begin bo", "bo began"),
+        ("compare bo 3", "bo differs from commit 3: okafor changed"),
+        ("restore bo 3", "bo restored 1 report from commit 3"),
+        ("read bo okafor", "bo read okafor: Sign him"),
+        ("commit bo", "bo committed"),
+      ],
+    )
+
+    expect_answers_until(
+      ["pin late 4"],
+      "commit 4 is out of reach, but all from commit 5 on are in reach",
+      [
+        ("vacuum keep 02", "vacuum removed 1 version"),
+        ("begin old 4", "old began at commit 4"),
+        ("read old okafor", "old read okafor: Pasted by mistake"),
+        ("abandon old", "old abandoned"),
+        ("vacuum", "vacuum removed 1 version"),
+        ("versions okafor", "okafor: written by commit 5"),
+      ],
+    )
+  })
+}
+
+test "a deletion stays for a spared commit only to hide a text" with scenarios {
+  with_tool(() => {
+    expect_answers([
+      ("begin ann", "ann began"),
+      ("write ann okafor Quick feet", "ann wrote okafor"),
+      ("write ann silva Good in the air", "ann wrote silva"),
+      ("write ann trial One match only", "ann wrote trial"),
+      ("commit ann", "ann committed"),
+      ("begin ann", "ann began"),
+      ("delete ann trial", "ann deleted trial"),
+      ("commit ann", "ann committed"),
+      ("begin ann", "ann began"),
+      ("write ann ito Reads the game", "ann wrote ito"),
+      ("commit ann", "ann committed"),
+      ("begin ann", "ann began"),
+      ("write ann okafor Sign him", "ann wrote okafor"),
+      ("delete ann silva", "ann deleted silva"),
+      ("delete ann nobody", "ann deleted nobody"),
+      ("commit ann", "ann committed"),
+      ("vacuum keep 2", "vacuum removed 3 versions"),
+      ("versions okafor", "okafor: written by commit 1, written by commit 4"),
+      ("versions silva", "silva: written by commit 1, deleted by commit 4"),
+      ("versions trial", "trial has no versions"),
+      ("versions nobody", "nobody has no versions"),
+      ("begin old 3", "old began at commit 3"),
+      ("list old", "old sees: ito okafor silva"),
+      ("read old okafor", "old read okafor: Quick feet"),
+      ("abandon old", "old abandoned"),
+      ("vacuum keep 1", "vacuum removed 3 versions"),
+    ])
+  })
+}
+
+test "a vacuum that spares commits still respects pins, readers and conflicts" with scenarios {
+  with_tool(() => {
+    expect_answers([
+      ("begin ann", "ann began"),
+      ("write ann okafor First look", "ann wrote okafor"),
+      ("commit ann", "ann committed"),
+      ("pin deadline", "pinned deadline at commit 1"),
+      ("begin ann", "ann began"),
+      ("write ann okafor Second look", "ann wrote okafor"),
+      ("commit ann", "ann committed"),
+      ("begin ann", "ann began"),
+      ("write ann okafor Third look", "ann wrote okafor"),
+      ("commit ann", "ann committed"),
+      ("begin bo", "bo began"),
+      ("begin ann", "ann began"),
+      ("write ann okafor Fourth look", "ann wrote okafor"),
+      ("delete ann trial", "ann deleted trial"),
+      ("commit ann", "ann committed"),
+      ("begin ann", "ann began"),
+      ("write ann okafor Fifth look", "ann wrote okafor"),
+      ("commit ann", "ann committed"),
+      ("begin ann", "ann began"),
+      ("write ann okafor Sixth look", "ann wrote okafor"),
+      ("commit ann", "ann committed"),
+      ("vacuum keep 2", "vacuum removed 2 versions"),
+      (
+        "versions okafor",
+        "okafor: written by commit 1, written by commit 3, written by commit 5, written by commit 6",
+      ),
+      ("read bo okafor", "bo read okafor: Third look"),
+      ("write bo trial One match only", "bo wrote trial"),
+      ("commit bo", "bo saved nothing: conflict on trial"),
+      ("pin board 5", "pinned board at commit 5"),
+      ("pins", "pins: board at commit 5, deadline at commit 1"),
+      ("begin old 1", "old began at commit 1"),
+      ("read old okafor", "old read okafor: First look"),
+      ("# The script ends.", "old abandoned"),
+    ])
+  })
+}
+
+test "nothing goes out of reach if a vacuum removes nothing, or spares every commit"
+    with scenarios {
+  with_tool(() => {
+    expect_answers([
+      ("vacuum keep 3", "vacuum removed 0 versions"),
+      ("begin ann", "ann began"),
+      ("write ann okafor Quick feet", "ann wrote okafor"),
+      ("commit ann", "ann committed"),
+      ("begin ann", "ann began"),
+      ("write ann silva Good in the air", "ann wrote silva"),
+      ("commit ann", "ann committed"),
+      ("begin ann", "ann began"),
+      ("write ann okafor Sign him", "ann wrote okafor"),
+      ("commit ann", "ann committed"),
+      ("vacuum keep 2", "vacuum removed 0 versions"),
+      ("begin old 1", "old began at commit 1"),
+      ("list old", "old sees: okafor"),
+      ("abandon old", "old abandoned"),
+      ("begin ann", "ann began"),
+      ("delete ann nobody", "ann deleted nobody"),
+      ("commit ann", "ann committed"),
+      ("vacuum keep 99999999999999999999999", "vacuum removed 1 version"),
+      ("begin cy", "cy began"),
+      ("compare cy 0", "cy differs from commit 0: okafor added, silva added"),
+      ("compare cy 1", "cy differs from commit 1: okafor changed, silva added"),
+      ("# The script ends.", "cy abandoned"),
+    ])
+  })
+}
+
+test "a mistake after vacuum stops the script with 1, and changes nothing" with scenarios {
+  with_tool(() => {
+    expect_answers_until(
+      ["vacuum keep 0", "versions okafor"],
+      "expected a number of commits to keep, 1 or more, but found 0",
+      [
+        ("begin ann", "ann began"),
+        ("write ann okafor Quick feet", "ann wrote okafor"),
+        ("commit ann", "ann committed"),
+        ("begin ann", "ann began"),
+        ("write ann okafor Sign him", "ann wrote okafor"),
+        ("commit ann", "ann committed"),
+      ],
+    )
+
+    expect_answers_until(["vacuum 2"], "expected \"vacuum [keep N]\"", [
+      ("versions okafor", "okafor: written by commit 1, written by commit 2"),
+    ])
+  })
+}

@@ -1,5 +1,5 @@
 // The syntax of a script, which has one step on each line.
-import ./store { Point }
+import ./store { Point, SparedCount }
 
 pub type Step =
   | begin(transaction: Str)
@@ -10,7 +10,7 @@ pub type Step =
   | list(transaction: Str)
   | commit(transaction: Str)
   | abandon(transaction: Str)
-  | vacuum
+  | vacuum(keep: SparedCount)
   | versions(report: Str)
   | pin(name: Str, point: Point?)
   | unpin(name: Str)
@@ -26,7 +26,7 @@ table Verb | usage: Str {
   list     | "list TRANSACTION"
   commit   | "commit TRANSACTION"
   abandon  | "abandon TRANSACTION"
-  vacuum   | "vacuum"
+  vacuum   | "vacuum [keep N]"
   versions | "versions REPORT"
   pin      | "pin NAME [POINT]"
   unpin    | "unpin NAME"
@@ -41,6 +41,7 @@ pub type SyntaxError =
   | wrong_operands(usage: Text)
   | number_as_pin(digits: Text)
   | huge_number(digits: Text)
+  | bad_count(word: Text)
 
 pub SyntaxError is Shown {
   fn text(self) -> LogLine {
@@ -50,6 +51,7 @@ pub SyntaxError is Shown {
       :wrong_operands(usage) => "expected {usage}"
       :number_as_pin(digits) => "a pin can't be called {digits}, since that's a commit's number"
       :huge_number(digits) => "commit {digits} is past the last commit"
+      :bad_count(word) => "expected a number of commits to keep, 1 or more, but found {word}"
     }
   }
 }
@@ -71,7 +73,8 @@ pub fn parse(line: [u8]) -> Step? {
     (:list, [transaction]) => :list(transaction)
     (:commit, [transaction]) => :commit(transaction)
     (:abandon, [transaction]) => :abandon(transaction)
-    (:vacuum, []) => :vacuum
+    (:vacuum, []) => :vacuum(1)
+    (:vacuum, ["keep", count]) => :vacuum(parse_count(count))
     (:versions, [report]) => :versions(report)
     (:pin, [name]) => :pin(new_pin_name(name), none)
     (:pin, [name, point]) => :pin(new_pin_name(name), parse_point(point))
@@ -89,6 +92,14 @@ fn is_number(word: Str) -> Bool { word.bytes.all(byte => byte.is_digit()) }
 fn parse_point(word: Str) -> Point {
   if not is_number(word) { return :pin(word) }
   :commit(word.parse_digits(10) else fail SyntaxError.huge_number(word))
+}
+
+fn parse_count(word: Str) -> SparedCount {
+  if not is_number(word) { fail SyntaxError.bad_count(word) }
+
+  // A number that's too large for an Int spares every commit, just as the largest Int does.
+  count = word.parse_digits(10) else Int.max_value()
+  SparedCount.of(count) else fail SyntaxError.bad_count(word)
 }
 
 fn new_pin_name(word: Str) -> Str {

@@ -6,7 +6,8 @@ test parse {
   "list ann"          => Step.list("ann")
   "\t commit   ann "  => Step.commit("ann")
   "abandon ann"       => Step.abandon("ann")
-  "vacuum"            => Step.vacuum
+  "vacuum"            => Step.vacuum(1)
+  "vacuum keep 3"     => Step.vacuum(3)
   "versions okafor"   => Step.versions("okafor")
   "pin deadline"      => Step.pin("deadline", none)
   "pin start 0"       => Step.pin("start", :commit(0))
@@ -57,4 +58,32 @@ test "digits are never a pin's name, however many there are" {
   expect parse("pin {digits}") fails SyntaxError.number_as_pin(_)
   expect parse("pin {digits} 0") fails SyntaxError.number_as_pin(_)
   expect parse("pin late 9223372036854775808") fails SyntaxError.huge_number(_)
+}
+
+test parse_count {
+  "1"                        => 1
+  "000000000000000000000010" => 10
+  "9223372036854775807"      => Int.max_value()
+  "9223372036854775808"      => Int.max_value()
+  "18446744073709551617"     => Int.max_value()
+}
+
+test "the number of commits to keep is ASCII digits, and at least 1" {
+  word = each(
+    "0",
+    "000000000000000000000000",
+    "-1",
+    "+1",
+    "1,000",
+    "1_0",
+    "all",
+    "\u{663}",
+    "99999999999999999999x",
+  )
+  expect parse("vacuum keep {word}") fails SyntaxError.bad_count(_)
+}
+
+test "nothing else may follow vacuum" {
+  rest = each("2", "keep", "keep2", "Keep 2", "2 keep", "keep 2 3", "keep 2 # nightly")
+  expect parse("vacuum {rest}") fails SyntaxError.wrong_operands("vacuum [keep N]")
 }

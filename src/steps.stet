@@ -37,7 +37,7 @@ pub fn perform(edit store: Store, step: Step) -> Text {
       store.abandon(transaction)
       "{transaction} abandoned"
     }
-    :vacuum => "vacuum removed {store.vacuum().with_noun("version", "versions")}"
+    :vacuum(keep) => "vacuum removed {store.vacuum(keep).with_noun("version", "versions")}"
     :versions(report) => {
       versions = store.versions_of(report)
       if versions.is_empty() { return "{report} has no versions" }
