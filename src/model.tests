@@ -2,6 +2,7 @@
 // each commit and each transaction gets a copy of the whole store.
 import random
 import system { FakeDisk }
+import ./chain { Version }
 import ./store { Misuse, Outcome, Point, Store }
 
 with Fs, Disk, FileInfo, FileControl = FakeDisk.new()
@@ -15,6 +16,8 @@ type Pin = deadline | board
 type Target = back(Distance) | pin(Pin)
 type Distance = Int where 0 <= it <= 6
 
+type Keep = Int where 1 <= it <= 8
+
 type Action =
   | begin(Scout)
   | begin_at(Scout, Target)
@@ -27,6 +30,7 @@ type Action =
   | pin(Pin, Target?)
   | unpin(Pin)
   | vacuum
+  | vacuum_keep(Keep)
   | cut_power
 
 fn Action.scout(self) -> Scout? {
@@ -34,7 +38,7 @@ fn Action.scout(self) -> Scout? {
     :begin(scout) | :commit(scout) | :abandon(scout) => scout
     :write(scout, _) | :delete(scout, _) => scout
     :write_usual_text(scout, _) | :restore(scout, _, _) => scout
-    :begin_at(_, _) | :pin(_, _) | :unpin(_) | :vacuum | :cut_power => none
+    :begin_at(_, _) | :pin(_, _) | :unpin(_) | :vacuum | :vacuum_keep(_) | :cut_power => none
   }
 }
 
@@ -125,14 +129,30 @@ fn Model.commit(edit self, scout: Scout) -> List<Prospect> {
   contested
 }
 
-// Returns the commits that wrote the texts of a report that anyone can still see, in order.
-fn Model.seen_writes(self, prospect: Prospect) -> List<Int> {
-  views = @open.values().map(work => work.snapshot) + @pins.values() + [@last()]
+// Returns the numbers of the last `keep` commits, oldest first.
+fn Model.spared(self, keep: Keep) -> List<Int> {
+  copy List.filled_by(@commits.size, number => Int(number)).last_items(keep)
+}
+
+// Returns the commits that wrote the texts of a report that anyone can still see, in order, if a
+// pin is also at each spared commit. One that's already out of reach has only what's left in
+// `stored`.
+fn Model.seen_writes(self, prospect: Prospect, spared: [Int], stored: [Version]) -> List<Int> {
+  (whole, lost) = (
+    spared.filter(commit => commit >= @all_in_reach_from),
+    spared.filter(commit => commit < @all_in_reach_from),
+  )
+  views = @open.values().map(work => work.snapshot) + @pins.values() + whole
   writes = views.filter(view => @commits[view].reports.has(prospect)).filter_map(view => {
     @commits[..view + 1].find_last_where(commit => commit.changed.has(prospect))
   })
 
-  Set.of<Int>(writes.map(write => Int(write))).keys().sorted()
+  remains = lost.filter_map(commit => {
+    version = try stored.last_where(earlier => earlier.commit <= commit)
+    if version.is_deletion { none } else { Int(version.commit) }
+  })
+
+  Set.of<Int>(writes.map(write => Int(write)) + remains).keys().sorted()
 }
 
 fn expect_view(store: Store, transaction: Str, view: Map<Prospect, Text>) {
@@ -190,17 +210,24 @@ fn expect_restore(
   }
 }
 
-fn expect_vacuum(edit store: Store, edit model: Model) {
+fn expect_vacuum(edit store: Store, edit model: Model, keep: Keep) {
+  spared = model.spared(keep)
+  seen_writes = Map.of(Prospect.all, prospect => {
+    (prospect, model.seen_writes(prospect, spared, store.versions_of(prospect.name)))
+  })
+
   (versions_before, changes_before) = (version_count(store), Disk.changes_tried)
-  removed = store.vacuum()
+  removed = store.vacuum(keep)
   expect removed == versions_before - version_count(store)
   expect (removed == 0) == (Disk.changes_tried == changes_before)
-  if removed > 0 { model.all_in_reach_from = model.last() }
+  if removed > 0 {
+    model.all_in_reach_from = max(model.all_in_reach_from, spared[0])
+  }
 
   for prospect in Prospect.all {
     versions = store.versions_of(prospect.name)
     texts = versions.filter(version => not version.is_deletion)
-    expect texts.map(version => Int(version.commit)) == model.seen_writes(prospect)
+    expect texts.map(version => Int(version.commit)) == seen_writes[prospect]
     for i, version in versions {
       hides_a_text = i > 0 and not versions[i - 1].is_deletion
       shows_a_conflict = i + 1 == versions.size
@@ -276,7 +303,8 @@ fn perform(edit store: Store, edit model: Model, number: Int, action: Action) {
     } else {
       store.unpin(pin.name)
     }
-    :vacuum => expect_vacuum(edit store, edit model)
+    :vacuum => expect_vacuum(edit store, edit model, 1)
+    :vacuum_keep(keep) => expect_vacuum(edit store, edit model, keep)
     :cut_power => {
       Disk.restart(number)
       store = Store.open("club")
@@ -302,7 +330,7 @@ fn expect_agreement(actions: [Action]) {
     store.abandon("newcomer")
 
     for pin in Pin.all { expect_point(edit store, model, :pin(pin.name)) }
-    if action is :vacuum | :cut_power | :unpin(_) or number + 1 == actions.size {
+    if action is :vacuum | :vacuum_keep(_) | :cut_power | :unpin(_) or number + 1 == actions.size {
       for commit in 0..=model.last() + 1 { expect_point(edit store, model, :commit(commit)) }
     }
   }
@@ -355,6 +383,31 @@ test "the engine agrees with the model over a long run with pins and restores" (
       82..=85 => :pin(pin, target)
       86..=89 => :unpin(pin)
       90..=97 => :vacuum
+      else => :cut_power
+    })
+  }
+
+  expect_agreement(actions)
+}
+
+test "the engine agrees with the model over a long run with vacuums that spare commits" (
+  seed: Int,
+) {
+  var rng = random.new(seed), actions = List<Action>()
+  for _ in 0..120 {
+    scout = if rng.below(12) == 0 { Scout.cy } else { Scout.all[rng.below(2)] }
+    (prospect, pin) = (Prospect.all[rng.below(2)], Pin.all[rng.below(2)])
+    target = Target.back(rng.below(7))
+    actions.push(match rng.below(100) {
+      0..=24 => :write(scout, prospect)
+      25..=36 => :delete(scout, prospect)
+      37..=71 => :commit(scout)
+      72..=75 => :restore(scout, target, none)
+      76..=78 => :begin_at(:cy, target)
+      79..=81 => :pin(pin, target)
+      82..=85 => :unpin(pin)
+      86..=95 => :vacuum_keep(1 + rng.below(8))
+      96..=97 => :vacuum
       else => :cut_power
     })
   }
