@@ -343,3 +343,75 @@ test "nor does a write or a sync that fails among those steps" {
   if each(false, true) { Disk.drop_cache() }
   expect_pins(acknowledged)
 }
+
+const sparing_changes = 24  // enough to reach every change of a vacuum of the store below
+
+// What a run can learn of the past. `rounds` are those in reach, and `okafor` is that chain.
+data Past { rounds: List<Int>, okafor: List<Int> }
+
+const before_sparing = Past { rounds: [2, 3, 4, 5, 6], okafor: [2, 3, 4, 5, 6] }
+
+// Round 2 is pinned. Round 4's deletion stays, to hide the text that the pin sees.
+const after_sparing = Past { rounds: [2, 4, 5, 6], okafor: [2, 4, 5, 6] }
+
+// Commits six rounds, and then vacuums all but the last three, with the disk as `set_fault` leaves
+// it. An earlier vacuum has put round 1 out of reach. Returns true if the last was acknowledged.
+fn spare_three_rounds(buffer_size: Size, set_fault: fn()) -> Bool {
+  var store = Store.open("club", buffer_size)
+  for round in 1..=3 { commit_round(edit store, round) }
+  _ = store.pin("deadline", :commit(2))
+  _ = store.vacuum(keep: 2)
+  for round in 4..=6 { commit_round(edit store, round) }
+
+  set_fault()
+  _ = store.vacuum(keep: 3) catch io.Error(_) { return false }
+  true
+}
+
+// Reopens the store. Each round that's in reach has to be shown whole.
+fn recovered_past() -> Past {
+  expect recovered_round() == 6
+  var store = Store.open("club"), in_reach = List<Int>()
+  for round in 0..=6 {
+    _ = store.begin_at("old", :commit(round)) catch Misuse.out_of_reach(_, _) { continue }
+    for prospect in prospects {
+      expect store.read("old", prospect) == text_of(prospect, round)
+    }
+
+    store.abandon("old")
+    in_reach.push(round)
+  }
+
+  Past { rounds: in_reach, okafor: store.versions_of("okafor").map(version => Int(version.commit)) }
+}
+
+// Whatever is found has to stay.
+fn expect_before_or_after(is_acknowledged: Bool) {
+  past = recovered_past()
+  expect past == after_sparing or (past == before_sparing and not is_acknowledged)
+  Disk.restart(0)
+  expect recovered_past() == past
+}
+
+test "the tests of a vacuum that spares commits stop it at every change" {
+  var before = 0
+  expect spare_three_rounds(each(buffer_sizes), () => { before = Disk.changes_tried })
+  expect Disk.changes_tried - before <= sparing_changes
+}
+
+test "a power cut leaves its versions and the commits in reach both as before, or both as after" {
+  Disk.garbles_torn_writes = true
+  change = each(0..=sparing_changes)
+  is_acknowledged = spare_three_rounds(each(buffer_sizes), () => { Disk.power_loss_after = change })
+  Disk.restart(each(0, 1, 2, 3, tearing_seed))
+  expect_before_or_after(is_acknowledged)
+}
+
+test "so does a write or a sync that fails" {
+  change = each(0..=sparing_changes)
+  is_acknowledged =
+    spare_three_rounds(each(buffer_sizes), () => { Disk.failing_changes = [change] })
+  Disk.failing_changes = []
+  if each(false, true) { Disk.drop_cache() }
+  expect_before_or_after(is_acknowledged)
+}

@@ -166,6 +166,16 @@ test "whatever fails, a vacuum is done whole or not at all" with scenarios {
   })
 }
 
+test "so is one that spares commits, and that includes which are in reach" with scenarios {
+  with_tool(() => {
+    _ = run_script(["begin bo", "write bo okafor Quick", "write bo silva Tall", "commit bo"])
+    _ = run_command("club", input: revise.repeat(2))
+    write_file("spared", "versions okafor\nbegin old 2\nlist old\nread old okafor\n")
+    write_file("earlier", "begin old 1\nlist old\nread old okafor\n")
+    check_all_or_nothing("club", input: "vacuum keep 2\n", reads: ["club spared", "club earlier"])
+  })
+}
+
 test "whatever fails, each commit that was printed is there on reopening" with scenarios {
   with_tool(() => {
     var script = "begin bo\nwrite bo uncommitted Never saved\n"
