@@ -48,8 +48,15 @@ fn commit_twice_and_pin() {
 
 const both_pins = Map.of_pairs<Text, CommitNumber>([("deadline", 1), ("today", 2)])
 
-fn fill_log(has_pins: Bool) {
-  if has_pins { commit_twice_and_pin() } else { _ = commit_twice() }
+// A rewrite that spares commits leaves a seal before the versions, as well as after them.
+type Filling = commits | pins | spared_commits
+
+fn fill_log(filling: Filling) {
+  if filling is :pins { commit_twice_and_pin() } else { _ = commit_twice() }
+  if filling is :spared_commits {
+    var (log, index) = open_with_index()
+    _ = log.rewrite(index, 1)
+  }
 }
 
 test "commits and their numbers survive a power cut" {
@@ -67,7 +74,7 @@ test "recovery cuts off what's past the mark, even a whole commit" {
 }
 
 test "damage to any byte is reported, apart from the mark's or its copy's, which is repaired" {
-  fill_log(has_pins: each(false, true))
+  fill_log(each(Filling.all))
   intact = copy Fs.files[path]
   for offset in 0..intact.size {
     var damaged = copy intact
@@ -91,7 +98,7 @@ test "damage to any byte is reported, apart from the mark's or its copy's, which
 }
 
 test "a log that has lost its end is reported, even if the cut is between commits" {
-  fill_log(has_pins: each(false, true))
+  fill_log(each(Filling.all))
   intact = copy Fs.files[path]
   for size in signature.size..intact.size - mark_size {
     Fs.write_file(path, intact[..size])
@@ -101,7 +108,7 @@ test "a log that has lost its end is reported, even if the cut is between commit
 
 // A log from before the mark had a copy looks just like one that has lost all of it.
 test "a log that has lost only the copy of its mark gets it back" {
-  fill_log(has_pins: each(false, true))
+  fill_log(each(Filling.all))
   intact = copy Fs.files[path]
   Fs.write_file(path, intact[..intact.size - each(1..=mark_size)])
   expect saved_records() == both_commits
@@ -132,7 +139,7 @@ test "a commit lasts, even if it's written where an earlier try at restoring the
 }
 
 test "a log that has lost its end is reported, even if its mark is damaged too" {
-  fill_log(has_pins: each(false, true))
+  fill_log(each(Filling.all))
   var intact_but_for_mark = copy Fs.files[path]
   intact_but_for_mark[each(signature.size, first_entry - 1)] ^= 1
   for size in first_entry..intact_but_for_mark.size {
