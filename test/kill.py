@@ -11,6 +11,7 @@ KILLS = 100
 BUFFER_SIZE = 1 << 20
 LARGE_COMMIT_KILLS = 5
 PINNING_KILLS = 50
+SPARING_KILLS = 50
 
 
 def reports_of(revision):
@@ -117,6 +118,40 @@ def kill_pinning():
     print(f"the pins survived {PINNING_KILLS} kills")
 
 
+def kill_sparing():
+    """Each revision is followed by a vacuum that spares three commits."""
+    def write_revisions(revisions):
+        with open("script", "w") as script:
+            for revision in revisions:
+                script.write(f"begin ann\nwrite ann okafor {revision}\ncommit ann\nvacuum keep 3\n")
+
+    def read_at(commit):
+        script = f"begin old {commit}\nread old okafor\n"
+        return subprocess.run([PROGRAM, "spared"], input=script, text=True, capture_output=True)
+
+    last = 3
+    write_revisions(range(1, last + 1))
+    subprocess.check_output([PROGRAM, "spared", "script"])
+    for _ in range(SPARING_KILLS):
+        write_revisions(range(last + 1, last + 200))
+        answers = answers_before_kill("spared", random.randrange(4, 40))
+
+        # The chain after each commit and vacuum. One more may have been saved than was answered.
+        states = [list(range(last - 2 + i // 2, last + 1 + (i + 1) // 2)) for i in range(400)]
+        done = sum(answer.startswith(("ann committed", "vacuum")) for answer in answers)
+        listed = answers_to("spared", "versions okafor\n")[0].split(", ")
+        chain = [int(version.split()[-1]) for version in listed]
+        assert chain in states[done:done + 2], (chain, last, done)
+
+        assert "out of reach" in read_at(chain[0] - 1).stderr, chain
+        for commit in chain:
+            assert f"old read okafor: {commit}\n" in read_at(commit).stdout, (chain, commit)
+        answers_to("spared", "vacuum keep 3\n")
+        last = chain[-1]
+
+    print(f"the spared commits survived {SPARING_KILLS} kills")
+
+
 def kill_large_commits():
     """Kills a 60 MB commit once some of its buffers have reached the file."""
     names = [f"p{i:03}" for i in range(600)]
@@ -149,4 +184,5 @@ def kill_large_commits():
 
 kill_small_commits()
 kill_pinning()
+kill_sparing()
 kill_large_commits()

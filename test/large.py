@@ -82,6 +82,20 @@ def many_pins(length):
     assert run("pins", steps)[1::3] == [f"r read okafor: {i}" for i in pinned]
 
 
+def many_spared(count, length):
+    """Beside many reports that don't change, one gets a long chain, and half of that is spared."""
+    steps = commit((f"p{i}", "unchanged") for i in range(count))
+    for i in range(2, length + 1):
+        steps += commit([("okafor", i)])
+    spared = range(length // 2 + 1, length + 1)
+    assert run("spared", [*steps, "vacuum keep " + "9" * 1_000_000])[-1].endswith(" 0 versions")
+    answers = run("spared", [f"vacuum keep {len(spared)}"])
+    assert answers == [f"vacuum removed {spared[0] - 2:,} versions"]
+
+    steps = [step for i in spared for step in (f"begin r {i}", "read r okafor", "abandon r")]
+    assert run("spared", steps)[1::3] == [f"r read okafor: {i}" for i in spared]
+
+
 def long_text(size):
     text = "quick " * (size // 6) + "feet"
     run("long", commit([("okafor", "draft")]) + commit([("okafor", text)]))
@@ -92,4 +106,5 @@ many_reports(200_000)
 long_chain(2_000)
 large_restore(100_000)
 many_pins(2_000)
+many_spared(100_000, 2_000)
 long_text(20_000_000)
