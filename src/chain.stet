@@ -116,6 +116,12 @@ pub spec fn is_open_or_future(snapshot: Int, open: Snapshots, versions: [Version
     or every version in versions { version.commit <= snapshot }
 }
 
+// True if some commit from `first_spared` on sees the version. If any does, so does the first of
+// them that includes it.
+pub spec fn is_spared(version: Version, versions: [Version], first_spared: Int) -> Bool {
+  seen(versions, max(version.commit, first_spared)) == version
+}
+
 // Returns what vacuum has to keep for the readers, for each commit from `first_spared` on, and for
 // any transaction that begins later. The writers are those of the readers that could lose a
 // conflict.
@@ -125,9 +131,9 @@ pub fn Chain.pruned(
   writers: Snapshots,
   first_spared: CommitNumber,
 ) -> Chain {
-  // No reader is disturbed, and no conflict is missed or made up.
+  // No reader or spared commit is disturbed, and no conflict is missed or made up.
   claim every snapshot: CommitNumber {
-    if is_open_or_future(snapshot, readers, @versions) {
+    if snapshot >= first_spared or is_open_or_future(snapshot, readers, @versions) {
       seen(result.versions, snapshot) == seen(@versions, snapshot)
     }
   }
@@ -140,10 +146,11 @@ pub fn Chain.pruned(
 
   claim every version in result.versions { @versions.has(version) }
 
-  // No old text stays unless a reader sees it.
+  // No old text stays unless a reader or a spared commit sees it.
   claim every version in result.versions {
     version.is_deletion
       or version == @versions.last()
+      or is_spared(version, @versions, first_spared)
       or any snapshot in readers.ascending { seen(@versions, snapshot) == version }
   }
 
@@ -160,7 +167,7 @@ pub fn Chain.pruned(
   for i, version in @versions {
     invariant every earlier in kept { @versions[..i].has(earlier) }
     invariant every snapshot: CommitNumber {
-      if is_open_or_future(snapshot, readers, @versions)
+      if (snapshot >= first_spared or is_open_or_future(snapshot, readers, @versions))
           and (i == @versions.size or snapshot < @versions[i].commit) {
         seen(kept, snapshot) == seen(@versions[..i], snapshot)
       }

@@ -1,6 +1,6 @@
 // Every report's chain of versions. It's kept in memory, and rebuilt from the log on opening.
 import ./chain {
-  Chain, CommitNumber, Place, Snapshots, Version, are_alike, is_open_or_future, seen,
+  Chain, CommitNumber, Place, Snapshots, Version, are_alike, is_open_or_future, is_spared, seen,
 }
 
 pub type Index { pub readonly chains: Map<Text, Chain> = Map() }
@@ -82,15 +82,18 @@ pub fn Index.add_all(edit self, versions: Map<Text, Version>) {
   for name, version in versions { _ = @add(name, version) }
 }
 
-// True if each of the `kept` versions is a deletion, the newest, or one that an open snapshot sees.
+// True if each of the `kept` versions is a deletion, the newest, or one that a spared commit or an
+// open snapshot sees.
 pub spec fn keeps_no_unseen_text(
   kept: [Version],
   versions: [Version],
   open: [CommitNumber],
+  first_spared: Int,
 ) -> Bool {
   every version in kept {
     version.is_deletion
       or version == versions.last()
+      or is_spared(version, versions, first_spared)
       or any snapshot in open { seen(versions, snapshot) == version }
   }
 }
@@ -104,7 +107,7 @@ pub fn Index.pruned(
 ) -> Index {
   claim every name: Text {
     every snapshot: CommitNumber {
-      if is_open_or_future(snapshot, readers, @history(name)) {
+      if snapshot >= first_spared or is_open_or_future(snapshot, readers, @history(name)) {
         result.find(name, snapshot) == @find(name, snapshot)
       }
     }
@@ -124,7 +127,7 @@ pub fn Index.pruned(
   }
 
   claim every name: Text {
-    keeps_no_unseen_text(result.history(name), @history(name), readers.ascending)
+    keeps_no_unseen_text(result.history(name), @history(name), readers.ascending, first_spared)
   }
 
   var chains = Map<Text, Chain>()
@@ -136,7 +139,8 @@ pub fn Index.pruned(
 
     invariant every done: Text {
       every snapshot: CommitNumber {
-        if not _rest.has(done) and is_open_or_future(snapshot, readers, @history(done)) {
+        if not _rest.has(done)
+            and (snapshot >= first_spared or is_open_or_future(snapshot, readers, @history(done))) {
           seen(history_in(chains, done), snapshot) == seen(@history(done), snapshot)
         }
       }
@@ -152,7 +156,12 @@ pub fn Index.pruned(
     }
 
     invariant every done: Text {
-      keeps_no_unseen_text(history_in(chains, done), @history(done), readers.ascending)
+      keeps_no_unseen_text(
+        history_in(chains, done),
+        @history(done),
+        readers.ascending,
+        first_spared,
+      )
     }
 
     kept = chain.pruned(readers, writers, first_spared)

@@ -3,7 +3,7 @@
 // A transaction's changes stay in memory until it commits, so the log never has uncommitted work to
 // undo. The caller names each transaction, and may use the name again once that one has ended.
 import io
-import ./chain { CommitNumber, Snapshots, Version, seen }
+import ./chain { CommitNumber, Snapshots, Version, is_spared, seen }
 import ./index { Index, has_no_repeats }
 import ./log { InUse, Log, Pins, default_buffer_size }
 
@@ -683,11 +683,24 @@ pub fn Store.vacuum(edit self, keep: SparedCount = 1) -> Int {
     }
   }
 
+  // Each of the last `keep` commits has the versions that it had, and stays in reach if it was.
+  claim every commit: CommitNumber {
+    if @log.last_commit - keep < commit <= @log.last_commit {
+      is_in_reach(@log, commit) == is_in_reach(old @log, commit)
+        and every name: Text { finds_the_same(@index, old @index, name, commit) }
+    }
+  }
+
+  // It spares no others.
+  spec earliest = max(old @log.last_commit - keep + 1, 0)
+  claim before Store.index_after_vacuum(_, first) { first == earliest }
+
   claim identical(@transactions, old @transactions) and @log.last_commit == old @log.last_commit
   claim if fails { identical(@index, old @index) }
   claim if succeeds and result == 0 { Log.rewrite never called }
   claim identical(@log.pins, old @log.pins)
-  claim @log.horizon == if succeeds and result != 0 { @log.last_commit } else { old @log.horizon }
+  claim @log.horizon
+    == if succeeds and result != 0 { max(earliest, old @log.horizon) } else { old @log.horizon }
 
   first_spared = max(@log.last_commit - (keep - 1), 0)
   kept = @index_after_vacuum(first_spared)
@@ -715,11 +728,19 @@ fn Store.index_after_vacuum(self, first_spared: CommitNumber) -> Index {
     every name: Text { result.find(name, commit) == @index.find(name, commit) }
   }
 
-  // No old text stays unless an open transaction or a pin sees it.
+  // So does each spared commit.
+  claim every commit: CommitNumber {
+    every name: Text {
+      if commit >= first_spared { result.find(name, commit) == @index.find(name, commit) }
+    }
+  }
+
+  // No old text stays unless a spared commit, an open transaction or a pin sees it.
   claim every name: Text {
     every version in result.history(name) {
       version.is_deletion
         or version == @index.history(name).last()
+        or is_spared(version, @index.history(name), first_spared)
         or (any _, work in @transactions { @index.find(name, work.snapshot) == version })
         or any _, commit in @log.pins { @index.find(name, commit) == version }
     }
