@@ -1,5 +1,69 @@
 # Reviews
 
+## 2027-01-06, at 7bed4e4
+
+A second look, where the review below didn't go. One more bug, which also needs an overwrite from
+outside. None in transactions, vacuum or recovery. The code hasn't changed, so the bug below is open too.
+
+### Bug: a backup that's copied in during a commit is ruined, and the lost commits are acknowledged
+
+```sh
+printf 'begin a\nwrite a okafor Grade 9\ncommit a\n' | tmp/main tmp/club
+cp tmp/club/reports.log tmp/backup
+{ echo 'begin t'; seq -f 'write t r%.0f Quick feet' 1000000; echo 'commit t'; } > tmp/import
+tmp/main tmp/club tmp/import > tmp/answers &
+while cmp -s tmp/backup tmp/club/reports.log; do :; done  # until the commit starts to write
+cp tmp/backup tmp/club/reports.log
+wait $!; echo "exit $?"; tail -1 tmp/answers
+printf 'begin b\nread b okafor\n' | tmp/main tmp/club
+```
+
+- **Right answer:** exit 2, and no `t committed`. README.md gives exit 2 for a store that's "changed by
+  something else during this one", says that acknowledged commits stay, and lists as tested that a run
+  stops if its log is "overwritten by an earlier backup of itself". With `mv` for the second `cp`, the
+  run does exit 2 with no acknowledgment, and the store opens as the backup.
+- **What it did:** `t committed` and exit 0, with no warning, 10 times in 10. The next run said
+  `reports.log is damaged at byte 106`, so neither the commit nor the backup's report could be read.
+- **Small commits show it too.** I copied the backup in at a random moment of a run of 4,999 one-report
+  commits, 100 times. In 8, the run went on committing to the end of its script and exited 0, and the
+  store was then refused as damaged. In 22 it exited 2, but had damaged the restored log, though
+  NOTES.md says that it "leaves the files alone". In 70 it stopped cleanly.
+- NOTES.md advises restoring between runs, but because the run would fail, not because it would
+  acknowledge commits that are lost. Unlike the bug below, this needs no log of the same size.
+
+### For the owner to decide
+
+1. **A script that's cut short can vacuum away the undo history.** A last line with no line end is run.
+   With five commits to one report, `vacuum keep 30` cut to `vacuum` removed four versions, and cut to
+   `vacuum keep 3` removed two, each with exit 0. Should such a line be refused?
+2. **Vacuum narrows the log's permissions if it may not keep the log's group,** though NOTES.md says that
+   they stay. 640 became 600, and 664 became 644, with a warning and exit 0. That could lock other scouts
+   out after a nightly vacuum. I saw it only by making `fchown` fail, and not as a second user.
+3. **Restoring a backup discards a newer draft.** If the log is lost and a killed vacuum left a whole
+   draft, opening refuses, and names the draft. Once I put an older backup there, a script that only
+   reads deleted the draft without a word, and with it the only copy of the later commits.
+4. **README.md doesn't say how to make a backup,** though that's the only cure for damage. Of 60 made by
+   `tar` during a busy run, 5 were refused as damaged. `tar` warned of a change in all 60. All 60 made by
+   `cp` opened, with whole commits.
+
+The ticket at 268f06b had already settled gaps 1 to 3 of the review below, as the program behaves today.
+
+### What I tried
+
+- Power cuts, rebuilt from the built program's system calls, with unsynced writes lost, torn, zeroed or
+  garbled, and unsynced renames undone: 72,000 in commits, pins and vacuums, and 43,000 more during
+  recovery. Each store opened as before or as after the step, with the same commits in reach.
+- 400 stores passed at random among this build and four older ones. Each commit was then shown as it
+  was, or rightly refused. A build from before pins that refused a store left it alone.
+- Eight callers racing to create, commit and vacuum (9,600 runs), stop and end signals, and a limit on
+  the file's size at each of 520 bytes. No acknowledged commit was lost.
+- Paths with `..`, links, line breaks and bad UTF-8. A log or a draft that's a folder or a pipe. Scripts
+  from a terminal, a socket, a named pipe, and a non-blocking pipe a byte at a time. Vacuum as root kept
+  the log's owner, ACL and attributes.
+- 300,000 commits to one report, each read back, 2 million transactions, and 100,000 pins, each used by
+  its number. Each took under 10 s, with the store on a disk in memory. A 2.2 GB text was saved,
+  vacuumed and read in 28 s, with 10 GB of memory.
+
 ## 2027-01-06, at 00694bb
 
 One bug, which needs an unlucky overwrite from outside. None in transactions, `vacuum keep N` or
