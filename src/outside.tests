@@ -1,8 +1,8 @@
 // Changes a store's files behind its back, as a user or another program might while a run is open.
 import file_details
 import io
-import system { FakeDisk }
-import ./log { InUse, LogError }
+import system { FakeDisk, OpenFile }
+import ./log { InUse, LogError, default_buffer_size }
 import ./store { Store }
 
 with Fs, Disk, FileInfo, FileControl = FakeDisk.new()
@@ -169,4 +169,81 @@ test "a second run is kept out, however it reaches the log and whatever the firs
   commit(edit store, edit told, "ito", "brave")
   _ = take store
   expect reports_in(second) == told
+}
+
+// Plays `cp` as the run writes and syncs. It empties the log before one of those calls, and fills
+// it before the same one or a later one. They're counted from 0. The log's times don't show the
+// copy, as they wouldn't once the run had written again.
+type Copier { contents: List<u8>, empties_at: Int, fills_at: Int, call_count: Int = 0 }
+
+fn Copier.take_turn(edit self) {
+  if @call_count == @empties_at { Fs.files[log_path] = [] }
+  if @call_count == @fills_at {
+    written = copy Fs.files[log_path]
+    Fs.files[log_path] = concat([@contents, written[min(@contents.size, written.size)..]])
+  }
+
+  @call_count += 1
+}
+
+Copier is Disk {
+  fn write_at(edit self, file: OpenFile, at: Int, data: [u8]) -> Disk.write_at {
+    @take_turn()
+    Disk.write_at(file, at, data)
+  }
+
+  fn resize(edit self, file: OpenFile, size: Int) -> Disk.resize {
+    @take_turn()
+    Disk.resize(file, size)
+  }
+
+  fn sync_yielding(edit self, file: OpenFile, whole: Bool) -> Disk.sync_yielding {
+    @take_turn()
+    Disk.sync_yielding(file, whole)
+  }
+
+  forward open, open_like, open_to_change, open_above, save_target, draft, draft_in_turn, draft_like
+  forward create_to_replace, publish, copy_range, read_at, read_at_yielding, sync, reserve, size
+  forward truncate_and_reopen, stat_file, lock, is_locked, sync_parent, unlink, keep_open, close
+  forward free_space, real_path
+}
+
+const step_calls = 16  // enough to reach every write and sync of a step, with any buffer
+
+type Actions = List<Action> where it.size <= 6
+
+// A twin store, which nobody disturbs, shows what the log should be.
+test "whenever a backup is copied in, a step that's answered has left the log as it should be" (
+  earlier: Actions,
+  later: Actions,
+  next: Action,
+  is_buffered: Bool,
+) {
+  var twin = Store.open("twin"), told = Reports()
+  perform(edit twin, edit told, earlier)
+  backup = io.read("twin/reports.log")
+  perform(edit twin, edit told, later)
+  log_before = io.read("twin/reports.log")
+  perform(edit twin, edit told, [next])
+
+  io.make_folders("club")
+  for empties_at in 0..step_calls {
+    for delay in [0, 1, 2, step_calls] {
+      io.save(log_path, log_before)
+      var store = Store.open("club", if is_buffered { default_buffer_size } else { 1 })
+      var copier = Copier { contents: backup, empties_at, fills_at: empties_at + delay }
+      var is_answered = true
+      with Disk = edit copier {
+        perform(edit store, edit told, [next]) catch LogError(_) { is_answered = false }
+      }
+
+      if is_answered { expect io.read(log_path) == io.read("twin/reports.log") }
+      if copier.call_count <= empties_at {
+        expect is_answered  // The step ended before the copy began.
+        return
+      }
+    }
+  }
+
+  panic("the step has later calls that weren't tried")
 }
