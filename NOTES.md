@@ -24,6 +24,7 @@
     later one.
 11. If a vacuum is killed at any moment, the store reopens as it was before the step or as it would be
     after it, and that includes which commits are in reach.
+12. I'm never told that work is saved when an overwrite had already lost it.
 
 ## Other rules
 - Reads never conflict, so two transactions that each read what the other writes may both commit.

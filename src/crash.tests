@@ -161,7 +161,7 @@ test "a power cut loses no acknowledged commit" {
 }
 
 test "nor does a second one during recovery" {
-  set_time_limit(120s)
+  set_time_limit(300s)
   Disk.garbles_torn_writes = true
   Disk.power_loss_after = each(0..=work_changes)
   acknowledged = work(each(buffer_sizes))

@@ -15,6 +15,7 @@
 // 0. A vacuum's copy has a seal after its versions, for what was then the last commit. If its
 // horizon is earlier, it begins with a seal for that.
 import bytes { Bytes }
+import crc
 import io
 import ./chain { CommitNumber, Place, Version, are_alike }
 import ./frame
@@ -68,8 +69,6 @@ pub program_only type Log {
   // A vacuum may have removed versions that were seen before this commit, but none from here on.
   pub readonly horizon: CommitNumber,
   pub readonly pins: Pins,
-  // Where the last commit's seal ends. Only pins and unpinnings come after it.
-  seal_end: Size,
   // After a failed write, only recovery can tell what the file holds.
   has_failed: Bool = false,
 }
@@ -83,7 +82,14 @@ type Writer {
   buffer_size: Size,
   written_size: Size = first_entry,  // where `unwritten` goes in the file
   unwritten: List<u8> = [],
+  tail: Tail = Tail { start: first_entry, checksum: 0 },
 }
+
+// What the file should have from `start` up to `written_size`. That's all that the current step has
+// written, and the last `tail_size` bytes before it, which a copy over the file would lose too.
+data Tail { start: Size, checksum: u32 }
+
+const tail_size = 4096
 
 const log_name = "reports.log"
 
@@ -128,7 +134,8 @@ pub fn Log.open(take folder: io.Folder, buffer_size: Size) -> (Log, Index) {
   folder.sync()  // The run that gave the log its name may have been killed before it synced that.
   file = open_locked(folder)
   end = committed_end(file)
-  Contents { index, last_commit, horizon, pins, seal_end } = replay(file, end)
+  Contents { index, last_commit, horizon, pins } = replay(file, end)
+  tail = read_tail(file, end)
 
   remove_draft(folder)
   if not ends_with_mark(file, end) { restore_copy_of_mark(file, end) }
@@ -136,8 +143,9 @@ pub fn Log.open(take folder: io.Folder, buffer_size: Size) -> (Log, Index) {
   // The size and the mark that were read may not have reached the disk, so they're written again.
   file.resize(end + mark_size)
   set_mark(file, end)
-  writer = Writer { file, buffer_size, written_size: end }
-  (Log { folder, writer, last_commit, horizon, pins, seal_end }, index)
+  writer = Writer { file, buffer_size, written_size: end, tail }
+  writer.check_in_place(folder)
+  (Log { folder, writer, last_commit, horizon, pins }, index)
 }
 
 // A crash in here can leave a draft, but none larger than an empty log. One that is larger was a
@@ -166,13 +174,13 @@ fn Writer.draft(folder: io.Folder, buffer_size: Size) -> Writer {
   Writer { file, buffer_size }
 }
 
-// Makes a draft ready to take the log's place. Returns where its seal and its committed bytes end.
-fn Writer.finish(take self, last_commit: CommitNumber, pins: Pins) -> (Size, Size) {
-  seal = @add(:seal(last_commit))
+// Makes a draft ready to take the log's place. Returns where its committed bytes end, and its tail.
+fn Writer.finish(take self, last_commit: CommitNumber, pins: Pins) -> (Size, Tail) {
+  _ = @add(:seal(last_commit))
   for name, commit in pins { _ = @add(:pin(name, commit)) }
   @save()
   (take @file).close()
-  (seal.offset + seal.size, @written_size)
+  (@written_size, @tail)
 }
 
 // Returns where the committed bytes end.
@@ -226,13 +234,7 @@ fn set_mark(file: io.File, end: Size) {
   file.sync()
 }
 
-data Contents {
-  index: Index,
-  last_commit: CommitNumber,
-  horizon: CommitNumber,
-  pins: Pins,
-  seal_end: Size,
-}
+data Contents { index: Index, last_commit: CommitNumber, horizon: CommitNumber, pins: Pins }
 
 // Reads the entries up to `end`.
 fn replay(file: io.File, end: Size) -> Contents {
@@ -244,7 +246,7 @@ fn replay(file: io.File, end: Size) -> Contents {
 
   var reader = file.reader(at: first_entry), offset: Size = first_entry
   var index = Index.new(), newest: CommitNumber = 0, is_sealed = false
-  var first_seal: CommitNumber? = none, seal_end: Size = 0, pins = Pins()
+  var first_seal: CommitNumber? = none, pins = Pins()
   while offset < end {
     damage = LogError.damaged(offset)
     _ = reader.fill(frame.header_size)
@@ -258,7 +260,7 @@ fn replay(file: io.File, end: Size) -> Contents {
       }
       :seal(commit) => {
         if commit < newest { fail damage }
-        (newest, is_sealed, seal_end) = (commit, true, offset + size)
+        (newest, is_sealed) = (commit, true)
         if first_seal is none { first_seal = commit }
       }
       :pin(name, commit) => {
@@ -274,7 +276,7 @@ fn replay(file: io.File, end: Size) -> Contents {
 
   if not is_sealed { fail LogError.damaged(end) }
   horizon = first_seal else panic("the log has a seal")
-  Contents { index, last_commit: newest, horizon, pins, seal_end }
+  Contents { index, last_commit: newest, horizon, pins }
 }
 
 fn encode(entry: Entry) -> List<u8> { frame.wrap(bytes.encode(entry)) }
@@ -301,23 +303,52 @@ pub fn Log.read(self, name: Str, version: Version) -> Record {
   record
 }
 
-// Fails unless the log still has its name, and ends as this run left it. Otherwise a commit would
-// be lost or ruin a backup that's been restored, and a rewrite would replace that backup. Pins can
-// bring the log back to the size that it had before a vacuum, but its seal is then somewhere else.
-fn Log.check_in_place(self) {
-  named = @folder.stat(log_name) else fail LogError.changed
-  (end, seal) = (@writer.written_size, encode(:seal(@last_commit)))
-  is_in_place = named.is_same_file(@writer.file.stat())
+// Fails unless the file has the log's name, and its size, marks and tail are as this run wrote
+// them. Otherwise a commit would be lost or ruin a backup that's been restored, and a rewrite would
+// replace that backup.
+fn Writer.check_in_place(self, folder: io.Folder) {
+  (end, mark) = (@written_size, mark_for(@written_size))
+  is_in_place = checksum_between(@file, @tail.start, end) == @tail.checksum
+    and @file.read_exact(signature.size, mark_size) == mark
+    and @file.read_exact(end, mark_size) == mark
+    and folder.stat(log_name) is some(named)
+    and named.is_same_file(@file.stat())
     and named.size == end + mark_size
-    and @writer.file.read_exact(@seal_end - seal.size, seal.size) == seal
 
   if not is_in_place { fail LogError.changed }
+}
+
+// Ends a step by reading its work back, since a program that ignores the lock, as `cp` does, may
+// have overwritten that meanwhile.
+fn Writer.confirm(edit self, folder: io.Folder) {
+  next_tail = read_tail(@file, @written_size)  // It's read first, so that the check vouches for it.
+  @check_in_place(folder)
+  @tail = next_tail
+}
+
+fn read_tail(file: io.File, end: Size) -> Tail {
+  start = max(end - tail_size, first_entry)
+  Tail { start, checksum: checksum_between(file, start, end) }
+}
+
+fn checksum_between(file: io.File, start: Size, end: Size) -> u32 {
+  var checksum: u32 = 0
+  for at in start..end by default_buffer_size {
+    piece = file.read_exact(at, min(end - at, default_buffer_size)) else fail LogError.changed
+    checksum = crc.crc32c(checksum, piece)
+  }
+
+  checksum
 }
 
 // Once a change to the log has failed, every later one is refused before it writes.
 spec fn stops_at_failure(now: Log, was: Log, is_failure: Bool) -> Bool {
   now.has_failed == is_failure
     and (not was.has_failed or (is_failure and not io.File.write_at called))
+}
+
+spec fn is_read_back() -> Bool {
+  after io.File.write_at(_, _, _) returned _ { Writer.check_in_place returned _ }
 }
 
 spec fn was_added(name: Str, text: Text?, version: Version) -> Bool {
@@ -358,12 +389,13 @@ pub fn Log.commit(edit self, changes: Map<Text, Text?>) -> Map<Text, Version> {
     after io.File.write_at(_, _, _) returned _ { io.File.sync returned _ }
   }
 
-  claim before io.File.write_at(_, _, _) { Log.check_in_place returned _ }
+  claim before io.File.write_at(_, _, _) { Writer.check_in_place returned _ }
+  claim if succeeds { is_read_back() }
   claim stops_at_failure(self, old self, fails)
 
   if @has_failed { fail LogError.needs_reopening }
   @has_failed = true
-  @check_in_place()
+  @writer.check_in_place(@folder)
 
   commit = @last_commit + 1
   var versions = Map<Text, Version>()
@@ -372,9 +404,9 @@ pub fn Log.commit(edit self, changes: Map<Text, Text?>) -> Map<Text, Version> {
   }
 
   @writer.seal(commit)
+  @writer.confirm(@folder)
 
   @last_commit = commit
-  @seal_end = @writer.written_size
   @has_failed = false
   versions
 }
@@ -408,14 +440,16 @@ fn Log.save_alone(edit self, entry: Entry) {
     after io.File.write_at(_, _, _) returned _ { io.File.sync returned _ }
   }
 
-  claim before io.File.write_at(_, _, _) { Log.check_in_place returned _ }
+  claim before io.File.write_at(_, _, _) { Writer.check_in_place returned _ }
+  claim if succeeds { is_read_back() }
   claim stops_at_failure(self, old self, fails)
 
   if @has_failed { fail LogError.needs_reopening }
   @has_failed = true
-  @check_in_place()
+  @writer.check_in_place(@folder)
   _ = @writer.add(entry)
   @writer.save()
+  @writer.confirm(@folder)
   @has_failed = false
 }
 
@@ -430,7 +464,7 @@ pub fn Log.rewrite(edit self, take kept: Index, horizon: CommitNumber) -> Index 
 
   // Copying takes a while, so the log is checked after that.
   claim before io.Folder.rename(_, _, _) {
-    after io.File.write_at(_, _, _) returned _ { Log.check_in_place returned _ }
+    after io.File.write_at(_, _, _) returned _ { Writer.check_in_place returned _ }
   }
 
   // The copy is on the disk before it takes the log's name, and so is the name before this returns.
@@ -439,6 +473,10 @@ pub fn Log.rewrite(edit self, take kept: Index, horizon: CommitNumber) -> Index 
   }
 
   claim if succeeds { io.Folder.rename(_, draft_name, log_name) returned _ }
+  claim if succeeds {
+    after io.Folder.rename(_, _, _) returned _ { Writer.check_in_place returned _ }
+  }
+
   claim stops_at_failure(self, old self, fails)
   claim if succeeds {
     every name: Text { are_alike(result.history(name), (old kept).history(name)) }
@@ -447,29 +485,31 @@ pub fn Log.rewrite(edit self, take kept: Index, horizon: CommitNumber) -> Index 
   if @has_failed { fail LogError.needs_reopening }
   @has_failed = true
 
-  (seal_end, end) = @save_copy(edit kept, horizon) catch e {
+  (end, tail) = @save_copy(edit kept, horizon) catch e {
     // The draft may be what filled the disk. If it can't be removed now, the next `open` does that.
     remove_draft(@folder) catch _ {}
     fail e
   }
 
-  @writer.file = open_locked(@folder)
-  @writer.written_size = end
-  @seal_end = seal_end
+  file = open_locked(@folder)
+  var writer = Writer { file, buffer_size: @writer.buffer_size, written_size: end, tail }
+  writer.confirm(@folder)
+
+  @writer = writer
   @horizon = horizon
   @has_failed = false
   kept
 }
 
-// Returns where the copy's last seal and its committed bytes end.
-fn Log.save_copy(self, edit kept: Index, horizon: CommitNumber) -> (Size, Size) {
+// Returns where the copy's committed bytes end, and its tail.
+fn Log.save_copy(self, edit kept: Index, horizon: CommitNumber) -> (Size, Tail) {
   var draft = Writer.draft(@folder, @writer.buffer_size)
   if horizon < @last_commit { _ = draft.add(:seal(horizon)) }
   kept.relocate((name, version) => draft.add(:version(@read(name, version))))
-  ends = draft.finish(@last_commit, @pins)
-  @check_in_place()
+  (end, tail) = draft.finish(@last_commit, @pins)
+  @writer.check_in_place(@folder)
   @folder.rename(draft_name, log_name)
-  ends
+  (end, tail)
 }
 
 fn Writer.add_version(edit self, take record: Record) -> Version {
@@ -484,9 +524,13 @@ fn Writer.add(edit self, entry: Entry) -> Place {
   place
 }
 
-fn Writer.flush(edit self) {
+// `trailer` goes after the entries, where the next one will overwrite it.
+fn Writer.flush(edit self, trailer: [u8] = []) {
+  end: Size = @written_size + @unwritten.size
+  @tail.checksum = crc.crc32c(@tail.checksum, @unwritten)
+  @unwritten.extend(trailer)
   @file.write_at(@written_size, @unwritten)
-  @written_size += @unwritten.size
+  @written_size = end
   @unwritten.clear()
 }
 
@@ -498,8 +542,6 @@ fn Writer.seal(edit self, commit: CommitNumber) {
 // Makes what has been added durable, and moves the mark past it.
 fn Writer.save(edit self) {
   end: Size = @written_size + @unwritten.size
-  @unwritten.extend(mark_for(end))
-  @flush()
+  @flush(trailer: mark_for(end))
   set_mark(@file, end)
-  @written_size = end  // The next entry overwrites the mark's copy.
 }
