@@ -36,4 +36,25 @@ def backup_during_large_commit(count):
     assert running.returncode == 2, running.returncode
 
 
+def other_log_during_transaction(name, cp, ending):
+    ours, other = f"{name}-ours", f"{name}-other"
+    run(ours, commit("okafor", "Grade 9") + ending)
+    run(other, commit("okafor", "Grade 2") + ending)
+
+    pipes = {"stdin": subprocess.PIPE, "stdout": subprocess.PIPE}
+    with subprocess.Popen([PROGRAM, ours], text=True, **pipes) as running:
+        print("begin t\nread t okafor", file=running.stdin, flush=True)
+        assert running.stdout.readline() == "t began\n"
+        assert running.stdout.readline() == "t read okafor: Grade 9\n"
+        subprocess.check_call(["touch", "-r", f"{ours}/reports.log", f"{other}/reports.log"])
+        subprocess.check_call([*cp, f"{other}/reports.log", f"{ours}/reports.log"])
+        answers, _ = running.communicate("read t okafor\nwrite t silva New\ncommit t\n")
+
+    assert (running.returncode, answers) == (2, ""), (running.returncode, answers)
+    subprocess.check_call(["diff", "-r", ours, other])
+
+
 backup_during_large_commit(1_000_000)
+other_log_during_transaction("plain", ["cp"], "")
+other_log_during_transaction("same-time", ["cp", "-p"], "")
+other_log_during_transaction("same-ending", ["cp"], commit("ito", "Brave " * 10_000))
