@@ -2,6 +2,7 @@
 import file_details
 import io
 import system { FakeDisk, OpenFile }
+import tasks
 import ./log { InUse, LogError, default_buffer_size }
 import ./store { Store }
 
@@ -246,4 +247,84 @@ test "whenever a backup is copied in, a step that's answered has left the log as
   }
 
   panic("the step has later calls that weren't tried")
+}
+
+type Use = read | compare | restore | change(Action)
+
+// Makes a store whose log has the same shape whatever the grade, and returns that log. There's
+// always something to vacuum. A long ending is more than a step would read back.
+fn make_lookalike(folder: Path, grade: Str, later: [Action], has_long_ending: Bool) -> List<u8> {
+  var store = Store.open(folder), told = Reports()
+  commit(edit store, edit told, "ito", grade)
+  _ = store.pin("graded", none)
+  perform(edit store, edit told, later)
+  for text in ["draft", "x".repeat(if has_long_ending { 5000 } else { 1 })] {
+    commit(edit store, edit told, "adams", text)
+  }
+
+  io.read("{folder}/reports.log")
+}
+
+// Uses the log, in a store that graded ito 9. Each answer has to be that store's.
+fn use_log(edit store: Store, use: Use) {
+  var told = Reports()
+  store.begin("bo")
+  match use {
+    :read => {
+      text = store.read("bo", "ito")
+      expect text == "Grade 9"
+    }
+    :compare => {
+      store.write("bo", "ito", "Grade 9")
+      (_, differences) = store.compare("bo", :pin("graded"))
+      expect differences.all(difference => difference.name != "ito")
+    }
+    :restore => {
+      store.delete("bo", "ito")
+      _ = store.restore("bo", :pin("graded"), "ito")
+      expect store.read("bo", "ito") == "Grade 9"
+    }
+    :change(action) => perform(edit store, edit told, [action])
+  }
+}
+
+test "once a lookalike has been copied over the log, no step uses it or changes a file" (
+  later: Actions,
+  has_long_ending: Bool,
+  keeps_times: Bool,
+  use: Use,
+) {
+  other = make_lookalike("other", "Grade 2", later, has_long_ending)
+  _ = make_lookalike("club", "Grade 9", later, has_long_ending)
+  var store = Store.open("club")
+
+  _ = tasks.sleep(1ms)
+  was = file_details.metadata(log_path, follow: false) else panic("there's a log")
+  overwrite(other)
+  if keeps_times { file_details.set_times(log_path, was.modified, was.accessed) }
+
+  files = copy Fs.files
+  expect use_log(edit store, use) fails LogError.changed
+  expect Fs.files == files
+}
+
+test "its text is never shown, even if it's copied in during opening, and no time tells of that" {
+  has_long_ending = each(false, true)
+  contents = make_lookalike("other", "Grade 2", [], has_long_ending)
+  _ = make_lookalike("club", "Grade 9", [], has_long_ending)
+
+  // Opening reads the log, and then makes four more calls.
+  var idle = Copier { contents: [], empties_at: -1, fills_at: -1 }
+  with Disk = edit idle { _ = Store.open("club") }
+  call = idle.call_count - each(1..=4)
+
+  var copier = Copier { contents, empties_at: call, fills_at: call }
+  with Disk = edit copier {
+    expect open_and_use(each(Use.read, :compare, :restore)) fails LogError(_)
+  }
+}
+
+fn open_and_use(use: Use) {
+  var store = Store.open("club")
+  use_log(edit store, use)
 }
