@@ -24,7 +24,8 @@
     later one.
 11. If a vacuum is killed at any moment, the store reopens as it was before the step or as it would be
     after it, and that includes which commits are in reach.
-12. I'm never told that work is saved when an overwrite had already lost it.
+12. I'm never told that work is saved when an overwrite had already lost it, or shown another log's text
+    as mine.
 
 ## Other rules
 - Reads never conflict, so two transactions that each read what the other writes may both commit.
@@ -61,8 +62,9 @@
 - A write that fails ends the run. If it was a commit's, that commit is there on reopening whole or
   not at all.
 - A run stays with the store that it opened, even if the folder is renamed or a link to it is changed.
-- If the log is moved, replaced or resized during a run, the next step that would change it fails, and
-  leaves the files alone. So a backup should be restored between runs.
+- Once something else has touched the log during a run, steps that use only the run's memory, such as
+  `write`, `list` and a vacuum with nothing to remove, are still answered. Any `read`, `compare` or
+  `restore` fails, even if it wouldn't need a text from the file.
 - The folder may be reached through a link, but a reports.log that's a symbolic link is refused.
 - Folders that share a log by a hard link are one store, open to one run at a time, until a vacuum
   gives one of them a new file. So `cp -al` doesn't make a backup.

@@ -8,7 +8,7 @@ pub type CommitNumber = Int where it >= 0
 pub data Place { offset: Size, size: Size }
 
 // A deletion is a version too, since older snapshots still see what came before it.
-pub data Version { commit: CommitNumber, is_deletion: Bool, place: Place }
+pub data Version { commit: CommitNumber, is_deletion: Bool, text_checksum: u32, place: Place }
 
 // The oldest version is first.
 pub type Chain { pub readonly versions: List<Version> = [] }

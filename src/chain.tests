@@ -1,5 +1,5 @@
 fn written(commit: CommitNumber) -> Version {
-  Version { commit, is_deletion: false, place: Place { offset: 0, size: 0 } }
+  Version { commit, is_deletion: false, text_checksum: 0, place: Place { offset: 0, size: 0 } }
 }
 
 fn deleted(commit: CommitNumber) -> Version { Version { ..written(commit), is_deletion: true } }

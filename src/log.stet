@@ -16,7 +16,9 @@
 // horizon is earlier, it begins with a seal for that.
 import bytes { Bytes }
 import crc
+import file_details
 import io
+import system { FileTime }
 import ./chain { CommitNumber, Place, Version, are_alike }
 import ./frame
 import ./index { Index }
@@ -78,12 +80,17 @@ pub program_only type Log {
 // Adds entries to the log's file, or to a draft.
 type Writer {
   file: io.File,
+  stamp: Stamp,  // as this run last left the file
   // Frames are gathered until there are this many bytes, and then written together.
   buffer_size: Size,
   written_size: Size = first_entry,  // where `unwritten` goes in the file
   unwritten: List<u8> = [],
   tail: Tail = Tail { start: first_entry, checksum: 0 },
 }
+
+// Any write to a file moves its stamp on, as finely as the disk's clock allows. `cp -p` can put
+// `modified` back, but not `changed`.
+data Stamp { size: Int, modified: FileTime, changed: FileTime }
 
 // What the file should have from `start` up to `written_size`. That's all that the current step has
 // written, and the last `tail_size` bytes before it, which a copy over the file would lose too.
@@ -132,18 +139,18 @@ pub fn Log.open(take folder: io.Folder, buffer_size: Size) -> (Log, Index) {
   if not folder.exists(log_name) { create_log(folder, buffer_size) }
 
   folder.sync()  // The run that gave the log its name may have been killed before it synced that.
-  file = open_locked(folder)
-  end = committed_end(file)
-  Contents { index, last_commit, horizon, pins } = replay(file, end)
-  tail = read_tail(file, end)
+  var writer = Writer.of(open_locked(folder), buffer_size)
+  end = committed_end(writer.file)
+  Contents { index, last_commit, horizon, pins } = replay(writer.file, end)
+  (writer.written_size, writer.tail) = (end, read_tail(writer.file, end))
+  writer.check_untouched()
 
   remove_draft(folder)
-  if not ends_with_mark(file, end) { restore_copy_of_mark(file, end) }
+  if not ends_with_mark(writer.file, end) { writer.restore_copy_of_mark(end) }
 
   // The size and the mark that were read may not have reached the disk, so they're written again.
-  file.resize(end + mark_size)
-  set_mark(file, end)
-  writer = Writer { file, buffer_size, written_size: end, tail }
+  writer.resize(end + mark_size)
+  writer.set_mark(end)
   writer.check_in_place(folder)
   (Log { folder, writer, last_commit, horizon, pins }, index)
 }
@@ -168,10 +175,15 @@ fn open_locked(folder: io.Folder) -> io.File {
   file
 }
 
+fn Writer.of(take file: io.File, buffer_size: Size) -> Writer {
+  stamp = Stamp.of(file)
+  Writer { file, stamp, buffer_size }
+}
+
 fn Writer.draft(folder: io.Folder, buffer_size: Size) -> Writer {
-  file = folder.create_new(draft_name, replacing: log_name)
-  file.write_at(0, signature)
-  Writer { file, buffer_size }
+  var draft = Writer.of(folder.create_new(draft_name, replacing: log_name), buffer_size)
+  draft.write_at(0, signature)
+  draft
 }
 
 // Makes a draft ready to take the log's place. Returns where its committed bytes end, and its tail.
@@ -210,28 +222,28 @@ fn ends_with_mark(file: io.File, end: Size) -> Bool {
 // Cuts off what follows `end`, and puts a copy of the mark there. It leaves a spare byte for the
 // caller to cut off. If the sync fails, the copy still reads back, and without that byte the next
 // recovery would trust it.
-fn restore_copy_of_mark(file: io.File, end: Size) {
+fn Writer.restore_copy_of_mark(edit self, end: Size) {
   claim if succeeds {
     after io.File.write_at(_, _, _) returned _ { io.File.sync returned _ }
   }
 
-  file.resize(end)  // A new block whose sync has failed can stay lost until it's cut off.
-  file.resize(end + mark_size + 1)
-  file.write_at(end, mark_for(end))
-  file.sync()
+  @resize(end)  // A new block whose sync has failed can stay lost until it's cut off.
+  @resize(end + mark_size + 1)
+  @write_at(end, mark_for(end))
+  @file.sync()
 }
 
 // Makes the file durable, and then commits the bytes before `end`.
-fn set_mark(file: io.File, end: Size) {
+fn Writer.set_mark(edit self, end: Size) {
   claim before io.File.write_at(_, _, _) { io.File.sync returned _ }
   claim if succeeds { io.File.write_at returned _ }
   claim if succeeds {
     after io.File.write_at(_, _, _) returned _ { io.File.sync returned _ }
   }
 
-  file.sync()
-  file.write_at(signature.size, mark_for(end))
-  file.sync()
+  @file.sync()
+  @write_at(signature.size, mark_for(end))
+  @file.sync()
 }
 
 data Contents { index: Index, last_commit: CommitNumber, horizon: CommitNumber, pins: Pins }
@@ -284,11 +296,12 @@ fn encode(entry: Entry) -> List<u8> { frame.wrap(bytes.encode(entry)) }
 fn decode(framed: [u8]) -> Entry? { bytes.try_decode<Entry>(try frame.unwrap(framed)) }
 
 fn Record.version_at(self, place: Place) -> Version {
-  Version { commit: @commit, is_deletion: @text is none, place }
+  text_checksum = if @text is some(text) { crc.crc32c(0, text) } else { 0 }
+  Version { commit: @commit, is_deletion: @text is none, text_checksum, place }
 }
 
 // Reads a version from the file, and checks it again, since the disk may have decayed meanwhile.
-// A sound frame in the wrong place is damage too.
+// A sound frame in the wrong place, or with another log's text, is damage too.
 pub fn Log.read(self, name: Str, version: Version) -> Record {
   claim if succeeds {
     result.name == name
@@ -303,7 +316,22 @@ pub fn Log.read(self, name: Str, version: Version) -> Record {
   record
 }
 
-// Fails unless the file has the log's name, and its size, marks and tail are as this run wrote
+// Fails if anything else has touched the log. A step calls this once, before all of its reads. A
+// change that failed may have touched it too, so from then on only the reads are checked.
+pub fn Log.check_untouched(self) {
+  if not @has_failed { @writer.check_untouched() }
+}
+
+fn Stamp.of(file: io.File) -> Stamp {
+  details = file_details.metadata_of(file)
+  Stamp { size: details.size, modified: details.modified, changed: details.changed }
+}
+
+fn Writer.check_untouched(self) {
+  if Stamp.of(@file) != @stamp { fail LogError.changed }
+}
+
+// Fails unless the file has the log's name, and its stamp, marks and tail are as this run left
 // them. Otherwise a commit would be lost or ruin a backup that's been restored, and a rewrite would
 // replace that backup.
 fn Writer.check_in_place(self, folder: io.Folder) {
@@ -316,6 +344,7 @@ fn Writer.check_in_place(self, folder: io.Folder) {
     and named.size == end + mark_size
 
   if not is_in_place { fail LogError.changed }
+  @check_untouched()
 }
 
 // Ends a step by reading its work back, since a program that ignores the lock, as `cp` does, may
@@ -380,11 +409,11 @@ pub fn Log.commit(edit self, changes: Map<Text, Text?>) -> Map<Text, Version> {
   }
 
   // However large the commit is, the mark moves only once, and only after the seal was added.
-  claim set_mark.calls.size <= 1
-  claim before set_mark(_, _) { last Writer.add(_, entry) returned _ and entry is :seal(_) }
+  claim Writer.set_mark.calls.size <= 1
+  claim before Writer.set_mark(_, _) { last Writer.add(_, entry) returned _ and entry is :seal(_) }
 
   // Every write is synced before it returns.
-  claim if succeeds { set_mark returned _ }
+  claim if succeeds { Writer.set_mark returned _ }
   claim if succeeds {
     after io.File.write_at(_, _, _) returned _ { io.File.sync returned _ }
   }
@@ -433,9 +462,9 @@ pub fn Log.unpin(edit self, name: Str) {
 
 fn Log.save_alone(edit self, entry: Entry) {
   // The mark moves once, after the entry was added, and every write is synced before it returns.
-  claim set_mark.calls.size <= 1
-  claim before set_mark(_, _) { last Writer.add(_, added) returned _ and added == entry }
-  claim if succeeds { set_mark returned _ }
+  claim Writer.set_mark.calls.size <= 1
+  claim before Writer.set_mark(_, _) { last Writer.add(_, added) returned _ and added == entry }
+  claim if succeeds { Writer.set_mark returned _ }
   claim if succeeds {
     after io.File.write_at(_, _, _) returned _ { io.File.sync returned _ }
   }
@@ -484,6 +513,7 @@ pub fn Log.rewrite(edit self, take kept: Index, horizon: CommitNumber) -> Index 
 
   if @has_failed { fail LogError.needs_reopening }
   @has_failed = true
+  @writer.check_in_place(@folder)
 
   (end, tail) = @save_copy(edit kept, horizon) catch e {
     // The draft may be what filled the disk. If it can't be removed now, the next `open` does that.
@@ -491,8 +521,8 @@ pub fn Log.rewrite(edit self, take kept: Index, horizon: CommitNumber) -> Index 
     fail e
   }
 
-  file = open_locked(@folder)
-  var writer = Writer { file, buffer_size: @writer.buffer_size, written_size: end, tail }
+  var writer = Writer.of(open_locked(@folder), @writer.buffer_size)
+  (writer.written_size, writer.tail) = (end, tail)
   writer.confirm(@folder)
 
   @writer = writer
@@ -526,12 +556,13 @@ fn Writer.add(edit self, entry: Entry) -> Place {
 
 // `trailer` goes after the entries, where the next one will overwrite it.
 fn Writer.flush(edit self, trailer: [u8] = []) {
-  end: Size = @written_size + @unwritten.size
-  @tail.checksum = crc.crc32c(@tail.checksum, @unwritten)
-  @unwritten.extend(trailer)
-  @file.write_at(@written_size, @unwritten)
-  @written_size = end
-  @unwritten.clear()
+  var pending = replace(edit @unwritten, [])
+  end: Size = @written_size + pending.size
+  @tail.checksum = crc.crc32c(@tail.checksum, pending)
+  pending.extend(trailer)
+  @write_at(@written_size, pending)
+  pending.clear()
+  (@written_size, @unwritten) = (end, pending)
 }
 
 fn Writer.seal(edit self, commit: CommitNumber) {
@@ -543,5 +574,18 @@ fn Writer.seal(edit self, commit: CommitNumber) {
 fn Writer.save(edit self) {
   end: Size = @written_size + @unwritten.size
   @flush(trailer: mark_for(end))
-  set_mark(@file, end)
+  @set_mark(end)
+}
+
+// A write would hide another program's from the stamp, so that's checked just before each one.
+fn Writer.write_at(edit self, at: Size, contents: [u8]) {
+  @check_untouched()
+  @file.write_at(at, contents)
+  @stamp = Stamp.of(@file)
+}
+
+fn Writer.resize(edit self, size: Size) {
+  @check_untouched()
+  @file.resize(size)
+  @stamp = Stamp.of(@file)
 }

@@ -68,7 +68,7 @@ test "commits and their numbers survive a power cut" {
 
 test "recovery cuts off what's past the mark, even a whole commit" {
   first_end = commit_twice()
-  set_mark(io.open_to_write(path), first_end)
+  io.open_to_write(path).write_at(signature.size, mark_for(first_end))
   expect saved_records() == both_commits[..1]
   expect Fs.files[path][first_end..] == mark_for(first_end)
 }

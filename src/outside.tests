@@ -144,6 +144,9 @@ test "that holds for a backup of just the log's size" {
   expect_stop(revise_and_vacuum, revise_and_vacuum, :overwritten_by_backup, :delete(:okafor))
 }
 
+// The fake disk's clock moves every 10 ms.
+fn let_disk_clock_tick() { _ = tasks.sleep(20ms) }
+
 type Route = same_path | link_to_folder | moved_folder | hard_link_to_log
 
 test "a second run is kept out, however it reaches the log and whatever the first has done" (
@@ -152,6 +155,7 @@ test "a second run is kept out, however it reaches the log and whatever the firs
 ) {
   var store = Store.open("club"), told = Reports()
   perform(edit store, edit told, earlier)
+  let_disk_clock_tick()
   match route {
     :same_path => {}
     :link_to_folder => file_details.make_symlink("club", "second")
@@ -167,7 +171,13 @@ test "a second run is kept out, however it reaches the log and whatever the firs
   expect Store.open(second) fails InUse {}
   expect io.list_names(second) == ["reports.log"] and io.read("{second}/reports.log") == contents
 
-  commit(edit store, edit told, "ito", "brave")
+  if route is :hard_link_to_log {
+    // Making the link has touched the log.
+    expect commit(edit store, edit told, "ito", "brave") fails LogError.changed
+  } else {
+    commit(edit store, edit told, "ito", "brave")
+  }
+
   _ = take store
   expect reports_in(second) == told
 }
@@ -298,7 +308,7 @@ test "once a lookalike has been copied over the log, no step uses it or changes 
   _ = make_lookalike("club", "Grade 9", later, has_long_ending)
   var store = Store.open("club")
 
-  _ = tasks.sleep(1ms)
+  let_disk_clock_tick()
   was = file_details.metadata(log_path, follow: false) else panic("there's a log")
   overwrite(other)
   if keeps_times { file_details.set_times(log_path, was.modified, was.accessed) }

@@ -2,6 +2,7 @@
 //
 // A transaction's changes stay in memory until it commits, so the log never has uncommitted work to
 // undo. The caller names each transaction, and may use the name again once that one has ended.
+import file_details
 import io
 import ./chain { CommitNumber, Snapshots, Version, is_spared, seen }
 import ./index { Index, has_no_repeats }
@@ -171,9 +172,12 @@ pub fn Store.begin_at(edit self, transaction: Str, point: Point) -> CommitNumber
   snapshot
 }
 
+spec fn is_unreadable() -> Bool { Log.check_untouched failed _ or Log.read failed _ }
+
 // Returns a report's text as the transaction sees it, or none if it sees no such report.
 pub fn Store.read(self, transaction: Str, name: Str) -> Text? {
-  claim fails == (not @transactions.has(transaction) or Log.read failed _)
+  claim fails == (not @transactions.has(transaction) or is_unreadable())
+  claim before Log.read(_, _, _) { Log.check_untouched returned _ }
   claim if succeeds and @transactions.get(transaction) is some(work) {
     if work.changes.get(name) is some(own_text) {
       result == own_text
@@ -187,6 +191,11 @@ pub fn Store.read(self, transaction: Str, name: Str) -> Text? {
   }
 
   reader = @transactions.get(transaction) else fail Misuse.not_open(transaction)
+  @log.check_untouched()
+  @text_seen_by(reader, name)
+}
+
+fn Store.text_seen_by(self, reader: Transaction, name: Str) -> Text? {
   if reader.changes.get(name) is some(own_text) { return own_text }
   @text_at(name, reader.snapshot)
 }
@@ -300,6 +309,7 @@ pub fn Store.commit(edit self, transaction: Str) -> Outcome {
   claim never uses files except [
     io.Folder.stat,
     io.File.stat,
+    file_details.metadata_of,
     io.File.read_exact,
     io.File.write_at,
     io.File.sync,
@@ -447,6 +457,7 @@ pub fn Store.pin(edit self, name: Str, point: Point?) -> CommitNumber {
   claim never uses files except [
     io.Folder.stat,
     io.File.stat,
+    file_details.metadata_of,
     io.File.read_exact,
     io.File.write_at,
     io.File.sync,
@@ -469,6 +480,7 @@ pub fn Store.unpin(edit self, name: Str) {
   claim never uses files except [
     io.Folder.stat,
     io.File.stat,
+    file_details.metadata_of,
     io.File.read_exact,
     io.File.write_at,
     io.File.sync,
@@ -521,9 +533,11 @@ spec fn Store.is_listed(self, transaction: Str, commit: Int, differences: [Diffe
 pub fn Store.compare(self, transaction: Str, point: Point) -> (CommitNumber, List<Difference>) {
   claim if succeeds { result.0 == commit_of(@log, point) }
   claim if succeeds { @is_listed(transaction, result.0, result.1) }
-  claim fails == (not @can_compare(transaction, point) or Log.read failed _)
+  claim fails == (not @can_compare(transaction, point) or is_unreadable())
+  claim before Log.read(_, _, _) { Log.check_untouched returned _ }
 
   commit = @commit_within(transaction, point)
+  @log.check_untouched()
   (commit, @differences(transaction, commit))
 }
 
@@ -576,7 +590,7 @@ fn Store.change_since(self, transaction: Str, name: Str, commit: CommitNumber) -
     not work.changes.has(name) and @index.find(name, work.snapshot) == @index.find(name, commit)
   if is_same_version { return none }
 
-  match (@text_at(name, commit), @read(transaction, name)) {
+  match (@text_at(name, commit), @text_seen_by(work, name)) {
     (none, none) => none
     (none, some(_)) => :added
     (some(_), none) => :deleted
@@ -599,11 +613,12 @@ spec fn was_fetched(name: Str, found: Version?, text: Text?) -> Bool {
 // point's commit, and the number of reports.
 pub fn Store.restore(edit self, transaction: Str, point: Point, only: Str?) -> (CommitNumber, Int) {
   spec is_allowed = (old self).may_write(transaction) and (old self).can_compare(transaction, point)
-  claim fails == (not is_allowed or Log.read failed _)
+  claim fails == (not is_allowed or is_unreadable())
+  claim before Log.read(_, _, _) { Log.check_untouched returned _ }
   claim if succeeds { result.0 == commit_of(@log, point) }
   claim others_are_kept(self, old self, transaction) and saves_nothing(self, old self)
   claim if fails { identical(@transactions, old @transactions) }
-  claim never uses files except [io.File.read_exact]
+  claim never uses files except [io.File.read_exact, file_details.metadata_of]
 
   // All that it does is to note changes, as a write or a delete would, with what the point has.
   claim if succeeds {
@@ -619,6 +634,7 @@ pub fn Store.restore(edit self, transaction: Str, point: Point, only: Str?) -> (
 
   commit = @commit_within(transaction, point)
   if @transactions[transaction].is_read_only { fail Misuse.read_only(transaction) }
+  @log.check_untouched()
 
   names: List<Text> = match only {
     some(name) => if @change_since(transaction, name, commit) is none { [] } else { [name] }
@@ -660,6 +676,7 @@ pub fn Store.vacuum(edit self, keep: SparedCount = 1) -> Int {
     io.Folder.rename,
     io.Folder.stat,
     io.File.stat,
+    file_details.metadata_of,
     io.File.read_exact,
     io.File.write_at,
     io.File.sync,

@@ -394,7 +394,7 @@ test "a restore that meets damage puts nothing back" {
 
   store.begin("ann")
   place = store.versions_of("silva")[0].place
-  io.open_to_write("club/reports.log").write_at(place.offset + place.size - 1, "?")
+  Fs.files["club/reports.log"][place.offset + place.size - 1] = '?'  // Decay changes no times.
   expect store.restore("ann", :commit(2), none) fails LogError.damaged(_)
   expect store.read("ann", "okafor") == "second"
 }
