@@ -639,3 +639,56 @@ test "a mistake after vacuum stops the script with 1, and changes nothing" with 
     ])
   })
 }
+
+fn grade_okafor(grades: [Int]) -> Text {
+  grades.map(grade => "begin ann\nwrite ann okafor Grade {grade}\ncommit ann\n").join("")
+}
+
+fn cut_short_at(line_number: Int, verb: Str, answers: Str) -> CommandResult {
+  CommandResult {
+    exit_code: 1,
+    stdout: answers,
+    stderr: "scout: line {line_number}: {verb} has no line end, so the script may be cut short\n",
+  }
+}
+
+test "a vacuum or an unpinning with no line end is a mistake, and other last lines run"
+    with scenarios {
+  with_tool(() => {
+    expect run_command("club", input: "{grade_okafor([1, 2, 3, 4, 5])}vacuum")
+      == cut_short_at(16, "vacuum", "ann began\nann wrote okafor\nann committed\n".repeat(5))
+
+    write_file("nightly", "versions okafor\nvacuum keep 3")
+    expect run_command("club nightly") == cut_short_at(2, "vacuum", okafor_chain([1, 2, 3, 4, 5]))
+
+    expect run_command("club", input: "pin day1 1\npin day12 2\nvacuum keep 2\nunpin day1")
+      == cut_short_at(4, "unpin", lines([
+        "pinned day1 at commit 1",
+        "pinned day12 at commit 2",
+        "vacuum removed 1 version",
+      ]))
+
+    expect run_command("club", input: "pins\nbegin bo\nrestore bo day1\nread bo okafor\ncommit bo")
+      == CommandResult {
+        stdout: lines([
+          "pins: day1 at commit 1, day12 at commit 2",
+          "bo began",
+          "bo restored 1 report from commit 1",
+          "bo read okafor: Grade 1",
+          "bo committed",
+        ]),
+      }
+
+    expect run_command("club", input: "unpin day12\r\nvacuum keep 3\r\n  vacuum \r")
+      == cut_short_at(3, "vacuum", "unpinned day12\nvacuum removed 1 version\n")
+
+    half_a_copy = "half of what a vacuum had copied ".repeat(20)
+    write_file("club/reports.draft", "scout reports 1\n{half_a_copy}")
+    expect run_command("club", input: "versions okafor\nvacuum\n# vacuum")
+      == CommandResult { stdout: "{okafor_chain([1, 4, 5, 6])}vacuum removed 2 versions\n" }
+  })
+}
+
+fn okafor_chain(commits: [Int]) -> Text {
+  "okafor: {commits.map(commit => "written by commit {commit}").join(", ")}\n"
+}
