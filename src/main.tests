@@ -692,3 +692,37 @@ test "a vacuum or an unpinning with no line end is a mistake, and other last lin
 fn okafor_chain(commits: [Int]) -> Text {
   "okafor: {commits.map(commit => "written by commit {commit}").join(", ")}\n"
 }
+
+// The answers to the steps that can't be undone.
+fn lasting_answers(run: CommandResult) -> List<Text> {
+  run.stdout.lines()
+    .filter(line => line.starts_with("vacuum") or line.starts_with("unpinned"))
+    .map(line => copy line)
+}
+
+test "a script that's cut at any byte vacuums and unpins only as the whole one does"
+    with scenarios {
+  with_tool(() => {
+    _ = run_command("club", input: "{grade_okafor([1, 2, 3, 4, 5])}pin día1 1\npin día12 2\n")
+    log = read_file_bytes("club/reports.log") else panic("there's a log")
+
+    ending = each("\n", "\r\n")
+    nightly: List<Text> = ["\u{feff}vacuum keep 30", " unpin día12 ", "vacuum keep 02", "vacuum"]
+    script = nightly.map(line => "{line}{ending}").join("")
+    whole = lasting_answers(run_command("club", input: script))
+    expect whole.size == nightly.size
+
+    for size in 0..=script.size {
+      cut = script.bytes[..size]
+      write_file("club/reports.log", log)
+      write_file("cut", cut)
+      run = run_command("club cut")
+      expect lasting_answers(run) == whole[..cut.count(byte => byte == '\n')]
+
+      last_line = cut.cut_last('\n').1 else cut
+      if last_line.contains("vacuum") or last_line.contains("unpin") {
+        expect run.exit_code == 1 and run.stderr.contains("line end")
+      }
+    }
+  })
+}
