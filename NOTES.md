@@ -26,6 +26,7 @@
     after it, and that includes which commits are in reach.
 12. I'm never told that work is saved when an overwrite had already lost it, or shown another log's text
     as mine.
+13. A script that's cut at any byte never runs a vacuum or an unpinning that the whole script wouldn't.
 
 ## Other rules
 - Reads never conflict, so two transactions that each read what the other writes may both commit.

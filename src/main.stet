@@ -3,9 +3,13 @@
 // Runs a script against a store, and answers each step before it takes the next.
 import cli
 import io
+import streams
+import system
 import ./script { Step, SyntaxError }
 import ./steps
 import ./store { Misuse, Store }
+
+const byte_order_mark = "\u{feff}"
 
 // Runs a script of interleaved transactions against a store of scouting reports.
 data Options {
@@ -18,22 +22,32 @@ Options is cli.Cli { store as "STORE", script as "SCRIPT" }
 // A commit's answer is its acknowledgment, so answers aren't held in a buffer.
 fn answer(edit store: Store, step: Step) { io.write_stdout("{steps.perform(edit store, step)}\n") }
 
+fn run_line(edit store: Store, lines: streams.LineReader) {
+  line = if lines.number == 1 {
+    lines.line().strip_prefix(byte_order_mark) else lines.line()
+  } else {
+    lines.line()
+  }
+
+  if not lines.line_with_ending().ends_with("\n") { script.check_unended(line) }
+  if script.parse(line) is some(step) { answer(edit store, step) }
+}
+
 fn report_mistake(line_number: Int, mistake: LogLine) -> u8 {
   io.report(1, "scout: line {line_number}: {mistake}")
 }
 
 // Returns the exit code.
 fn run(options: Options) -> u8 {
-  input = io.reader_or_stdin(options.script?.path())
-  var store = Store.open(options.store.path()), line_number = 0
-  input.each_line(line => {
-    line_number += 1
-    if script.parse(line) is some(step) { answer(edit store, step) }
-  }) catch e {
-    return match e {
-      SyntaxError(mistake) => report_mistake(line_number, "{mistake}")
-      Misuse(mistake) => report_mistake(line_number, "{mistake}")
-      else => fail e
+  var input = io.reader_or_stdin(options.script?.path())
+  var store = Store.open(options.store.path()), lines = streams.LineReader.new(system.no_limit)
+  while lines.next(() => input.next()) {
+    run_line(edit store, lines) catch e {
+      return match e {
+        SyntaxError(mistake) => report_mistake(lines.number, "{mistake}")
+        Misuse(mistake) => report_mistake(lines.number, "{mistake}")
+        else => fail e
+      }
     }
   }
 

@@ -648,7 +648,7 @@ fn cut_short_at(line_number: Int, verb: Str, answers: Str) -> CommandResult {
   CommandResult {
     exit_code: 1,
     stdout: answers,
-    stderr: "scout: line {line_number}: {verb} has no line end, so the script may be cut short\n",
+    stderr: "scout: line {line_number}: this {verb} has no line end, so it may be cut short\n",
   }
 }
 

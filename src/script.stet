@@ -42,6 +42,7 @@ pub type SyntaxError =
   | number_as_pin(digits: Text)
   | huge_number(digits: Text)
   | bad_count(word: Text)
+  | no_line_end(verb: Text)
 
 pub SyntaxError is Shown {
   fn text(self) -> LogLine {
@@ -52,6 +53,7 @@ pub SyntaxError is Shown {
       :number_as_pin(digits) => "a pin can't be called {digits}, since that's a commit's number"
       :huge_number(digits) => "commit {digits} is past the last commit"
       :bad_count(word) => "expected a number of commits to keep, 1 or more, but found {word}"
+      :no_line_end(verb) => "this {verb} has no line end, so it may be cut short"
     }
   }
 }
@@ -85,6 +87,13 @@ pub fn parse(line: [u8]) -> Step? {
     (:restore, [transaction, point, report]) => :restore(transaction, parse_point(point), report)
     else => fail SyntaxError.wrong_operands(verb.usage)
   }
+}
+
+// A last line with no line end may be only the start of what was meant, so it can't be a step that
+// can't be undone. The cut may be inside a character.
+pub fn check_unended(line: [u8]) {
+  first = line.words().first()?.utf8() else return
+  if Verb.from_name(first) is some(:vacuum | :unpin) { fail SyntaxError.no_line_end(first) }
 }
 
 fn is_number(word: Str) -> Bool { word.bytes.all(byte => byte.is_digit()) }
