@@ -354,3 +354,17 @@ test "a backup isn't taken for the log, even if a pin has made up for what a rew
   expect log.unpin(name) fails LogError.changed
   expect Fs.files[path] == backup
 }
+
+test "a whole draft isn't thrown away once an older backup has been put back" {
+  var log = open_log()
+  _ = log.commit(one_change("okafor", "first"))
+  backup = io.read(path)
+  for text in ["second", "third"] { _ = log.commit(one_change("okafor", text)) }
+  _ = take log
+  io.rename(path, "club/reports.draft")
+  io.save(path, backup)
+
+  files = copy Fs.files
+  expect open_log() fails LogError(_)
+  expect Fs.files == files
+}
