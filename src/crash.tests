@@ -242,6 +242,46 @@ fn folder_contents() -> List<(Text, List<u8>)> {
   io.list_names("club").map(name => (copy name, io.read("club/{name}")))
 }
 
+// Returns the last commit of the store that these bytes make, or none if they're refused.
+fn last_commit_as_log(contents: [u8]) -> Int? {
+  io.make_folders("trial")
+  io.save("trial/reports.log", contents)
+  var store = Store.open("trial") catch LogError(_) { return none }
+  store.pin("last", none)
+}
+
+test "opening a backup clears a draft only if that wouldn't open as a store with later commits" {
+  backup_round = each(0..=rounds + 1)
+  {
+    var store = Store.open("backup")
+    for round in 1..=backup_round { commit_round(edit store, round) }
+  }
+
+  Disk.garbles_torn_writes = true
+  Disk.power_loss_after = each(0..=work_changes)
+  _ = work(each(buffer_sizes))
+  Disk.restart(each(0, 1, 2, tearing_seed))
+  if not io.exists("club/reports.draft") { return }
+
+  io.copy_file("backup/reports.log", "club/reports.log")
+  files = folder_contents()
+  if last_commit_as_log(io.read("club/reports.draft")) is some(round) and round > backup_round {
+    expect Store.open("club") fails LogError(_)
+    expect folder_contents() == files
+
+    // Either can then be kept.
+    if each(false, true) {
+      io.rename("club/reports.draft", "club/reports.log")
+      expect recovered_round() == round
+      return
+    }
+
+    io.remove("club/reports.draft")
+  }
+
+  expect recovered_round() == backup_round
+}
+
 type PinStep = commit(round: Int) | pin(name: Text, round: Int) | unpin(name: Text) | vacuum
 
 // A long name spans disk blocks, so that a power cut can tear its pin.
