@@ -27,6 +27,7 @@
 12. I'm never told that work is saved when an overwrite had already lost it, or shown another log's text
     as mine.
 13. A script that's cut at any byte never runs a vacuum or an unpinning that the whole script wouldn't.
+14. After a kill or a power cut alone, the store reopens without my help.
 
 ## Other rules
 - Reads never conflict, so two transactions that each read what the other writes may both commit.
@@ -70,7 +71,10 @@
 - Folders that share a log by a hard link are one store, open to one run at a time, until a vacuum
   gives one of them a new file. So `cp -al` doesn't make a backup.
 - A folder with no log isn't made into a new store while it has a draft that's larger than an empty
-  log. If that draft is whole, renaming it to reports.log gives the store as of that vacuum.
+  log, or that's whole and has had a commit.
+- A draft is whole if it would open as a log. Beside a sound log, only its last commit's number counts,
+  so one that differs just in its pins is cleared. If the system won't let a draft be read, and it's
+  large enough to have an entry, opening fails and leaves it.
 - Opening a store writes to it, even for a script that only reads.
 - A build from before there were pins refuses a store as damaged while its log records a pin or an
   unpinning.

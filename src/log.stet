@@ -43,13 +43,21 @@ type Entry =
 
 Entry is Bytes { is_saved = true }
 
-pub type LogError = not_a_log | only_a_draft | damaged(offset: Size) | changed | needs_reopening
+pub type LogError =
+  | not_a_log
+  | only_a_draft
+  | later_draft(draft_commit: CommitNumber, log_commit: CommitNumber)
+  | damaged(offset: Size)
+  | changed
+  | needs_reopening
 
 pub LogError is Shown {
   fn text(self) -> LogLine {
     match self {
       :not_a_log => "reports.log isn't a store of reports"
       :only_a_draft => "reports.log is missing, and reports.draft may have some of its reports"
+      :later_draft(draft_commit, log_commit) =>
+        "reports.draft is at commit {draft_commit}, but reports.log is only at commit {log_commit}"
       :damaged(offset) => "reports.log is damaged at byte {offset}"
       :changed => "reports.log was moved, replaced or changed while the store was open"
       :needs_reopening => "the store has to be reopened, since a write to it failed"
@@ -111,7 +119,7 @@ spec fn may_change() -> Bool {
 
 // Opens the log in a folder, and creates it if there's none. Returns it, and the index of its
 // committed versions. If the log is damaged or lost, it's left as it is, and so is its draft, which
-// may have the only good copy of a report.
+// may have the only good copy of a report. So are both if the draft has later commits.
 pub fn Log.open(take folder: io.Folder, buffer_size: Size) -> (Log, Index) {
   claim if succeeds { result.1.is_within(result.0.last_commit) }
 
@@ -143,8 +151,13 @@ pub fn Log.open(take folder: io.Folder, buffer_size: Size) -> (Log, Index) {
   end = committed_end(writer.file)
   Contents { index, last_commit, horizon, pins } = replay(writer.file, end)
   (writer.written_size, writer.tail) = (end, read_tail(writer.file, end))
-  writer.check_untouched()
 
+  // A vacuum copies only what's committed, so a later draft means that the log has been put back.
+  if last_commit_of_draft(folder) is some(draft_commit) and draft_commit > last_commit {
+    fail LogError.later_draft(draft_commit, last_commit)
+  }
+
+  writer.check_untouched()
   remove_draft(folder)
   if not ends_with_mark(writer.file, end) { writer.restore_copy_of_mark(end) }
 
@@ -155,13 +168,24 @@ pub fn Log.open(take folder: io.Folder, buffer_size: Size) -> (Log, Index) {
   (Log { folder, writer, last_commit, horizon, pins }, index)
 }
 
-// A crash in here can leave a draft, but none larger than an empty log. One that is larger was a
-// vacuum's, so the store isn't new.
+// Returns none unless there's a whole draft, which is one that would open as a log.
+fn last_commit_of_draft(folder: io.Folder) -> CommitNumber? {
+  draft = try folder.stat(draft_name)
+  if draft.kind is not :file or draft.size <= first_entry { return none }
+
+  file = folder.open(draft_name)
+  contents = replay(file, committed_end(file)) catch LogError(_) { return none }
+  contents.last_commit
+}
+
+// A crash in here can leave a draft, but none that's larger than an empty log or has had a commit.
+// Any other was a vacuum's, so the store isn't new.
 fn create_log(folder: io.Folder, buffer_size: Size) {
   empty_size = first_entry + encode(:seal(0)).size + mark_size
-  if folder.stat(draft_name) is some(draft) and draft.size > empty_size {
-    fail LogError.only_a_draft
-  }
+  is_from_vacuum = (folder.stat(draft_name) is some(draft) and draft.size > empty_size)
+    or (last_commit_of_draft(folder) is some(commit) and commit > 0)
+
+  if is_from_vacuum { fail LogError.only_a_draft }
 
   remove_draft(folder)
   _ = Writer.draft(folder, buffer_size).finish(0, Pins())

@@ -365,6 +365,35 @@ test "a whole draft isn't thrown away once an older backup has been put back" {
   io.save(path, backup)
 
   files = copy Fs.files
+  expect open_log() fails LogError.later_draft(3, 1)
+  expect Fs.files == files
+}
+
+test "nor is one whose reports had all been deleted, beside an older log or none" {
+  _ = open_log()
+  backup = io.read(path)
+  _ = commit_twice()
+  var log = open_log()
+  _ = log.rewrite(Index.new(), 2)
+  _ = take log
+  io.rename(path, "club/reports.draft")
+  if each(false, true) { io.save(path, backup) }
+
+  files = copy Fs.files
   expect open_log() fails LogError(_)
   expect Fs.files == files
+}
+
+test "a link or an empty folder in the draft's place is cleared" {
+  _ = commit_twice()
+  io.rename(path, "club/reports.old")
+  _ = open_log()
+  if each(false, true) {
+    file_details.make_symlink("reports.old", "club/reports.draft")
+  } else {
+    io.make_folders("club/reports.draft")
+  }
+
+  _ = open_log()
+  expect io.list_names("club") == ["reports.log", "reports.old"]
 }

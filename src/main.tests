@@ -726,3 +726,15 @@ test "a script that's cut at any byte vacuums and unpins only as the whole one d
     }
   })
 }
+
+test "a whole draft that's later than the log stops the run with 2, and is named" with scenarios {
+  with_tool(() => {
+    _ = run_command("club", input: grade_okafor([1]))
+    _ = run_command("lost", input: grade_okafor([1, 2, 3]))
+    write_file("club/reports.draft", read_file_bytes("lost/reports.log") else panic("it was made"))
+    expect run_script(["pins"]) == CommandResult {
+      exit_code: 2,
+      stderr: "scout: reports.draft is at commit 3, but reports.log is only at commit 1\n",
+    }
+  })
+}
