@@ -215,6 +215,29 @@ test "a vacuum that fills the disk gives the space back, and readers carry on" {
   expect store.read("ann", "okafor") == "quick"
 }
 
+// Opens a store that has something to vacuum, as a user whose own group is 7.
+fn store_with_permissions(mode: Int, group: Int) -> Store {
+  {
+    var store = Store.open("club")
+    store.save("okafor", "quick")
+    store.save("okafor", "slow")
+  }
+
+  file_details.chown("club", 7, 7)
+  file_details.chown("club/reports.log", 7, group)
+  file_details.chmod("club/reports.log", mode)
+  Fs.user = 7
+  Fs.group = 7
+  Store.open("club")
+}
+
+test "a vacuum that can't keep the log's group doesn't lock that group out" {
+  var store = store_with_permissions(0o660, 50)
+  files = copy Fs.files
+  expect store.vacuum() fails LogError(_)
+  expect Fs.files == files
+}
+
 test "vacuum leaves alone a store that has taken its folder's name" {
   var store = Store.open("club")
   store.save("okafor", "quick")
