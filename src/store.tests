@@ -238,6 +238,23 @@ test "a vacuum that can't keep the log's group doesn't lock that group out" {
   expect Fs.files == files
 }
 
+test "whatever the permissions, a vacuum changes nobody's access, and fails only if it would" {
+  (for_group, for_others, group) = (each(0..8), each(0..8), each(7, 50))
+  mode = 0o600 + 8 * for_group + for_others
+  var store = store_with_permissions(mode, group)
+  files = copy Fs.files
+
+  if group == 7 or for_group == for_others {
+    expect store.vacuum() == 1
+  } else {
+    expect store.vacuum() fails LogError(_)
+    expect Fs.files == files
+  }
+
+  now = file_details.metadata("club/reports.log", follow: false) else panic("there's a log")
+  expect now.mode == mode and (now.group == group or for_group == for_others)
+}
+
 test "vacuum leaves alone a store that has taken its folder's name" {
   var store = Store.open("club")
   store.save("okafor", "quick")
