@@ -58,7 +58,9 @@
   leaves alone a report that doesn't differ, which then can't lose it a conflict.
 - Vacuum runs only when a script asks. It needs room for a copy of what it keeps, and rewrites
   nothing if there's nothing to remove.
-- Vacuum's new file has the permissions of the one that it replaces.
+- Vacuum's new file has the permissions of the one that it replaces. If it can't have the same group,
+  the vacuum still goes ahead when that narrows nothing, as with 644 or 600. The file belongs to whoever
+  ran the vacuum, unless that's root.
 - A kill includes a power cut, so a commit waits for the disk.
 - A commit that's cut off before its acknowledgment is there on reopening whole or not at all.
 - A write that fails ends the run. If it was a commit's, that commit is there on reopening whole or

@@ -66,8 +66,8 @@ fn work(buffer_size: Size) -> Int {
     }
 
     // That's all of round 2, and round 1's deletion. Round 3's stays, to hide the text that bo
-    // sees.
-    removed = store.vacuum()
+    // sees. The change that fails may be the one that gives the draft its permissions.
+    removed = store.vacuum() catch LogError.would_narrow_permissions { return acknowledged }
     expect removed == 4
   } catch io.Error(_) {}
 
@@ -311,7 +311,7 @@ fn take_pin_steps(buffer_size: Size) -> Int {
         :commit(round) => commit_round(edit store, round)
         :pin(name, round) => _ = store.pin(name, :commit(round))
         :unpin(name) => store.unpin(name)
-        :vacuum => _ = store.vacuum()
+        :vacuum => _ = store.vacuum() catch LogError.would_narrow_permissions { break }
       }
 
       acknowledged += 1
@@ -404,7 +404,11 @@ fn spare_three_rounds(buffer_size: Size, set_fault: fn()) -> Bool {
   for round in 4..=6 { commit_round(edit store, round) }
 
   set_fault()
-  _ = store.vacuum(keep: 3) catch io.Error(_) { return false }
+  _ = store.vacuum(keep: 3) catch e {
+    expect e is io.Error(_) | LogError(:would_narrow_permissions)
+    return false
+  }
+
   true
 }
 

@@ -49,6 +49,7 @@ pub type LogError =
   | later_draft(draft_commit: CommitNumber, log_commit: CommitNumber)
   | damaged(offset: Size)
   | changed
+  | would_narrow_permissions
   | needs_reopening
 
 pub LogError is Shown {
@@ -60,6 +61,8 @@ pub LogError is Shown {
         "reports.draft is at commit {draft_commit}, but reports.log is only at commit {log_commit}"
       :damaged(offset) => "reports.log is damaged at byte {offset}"
       :changed => "reports.log was moved, replaced or changed while the store was open"
+      :would_narrow_permissions =>
+        "vacuum would narrow reports.log's permissions, since it can't keep its group, mode or ACL"
       :needs_reopening => "the store has to be reopened, since a write to it failed"
     }
   }
@@ -558,6 +561,11 @@ pub fn Log.rewrite(edit self, take kept: Index, horizon: CommitNumber) -> Index 
 // Returns where the copy's committed bytes end, and its tail.
 fn Log.save_copy(self, edit kept: Index, horizon: CommitNumber) -> (Size, Tail) {
   var draft = Writer.draft(@folder, @writer.buffer_size)
+
+  // This comes before any entry, or a kill could leave a draft that others can't read or clear.
+  lost_permissions = permissions_of(@writer.file) & ~permissions_of(draft.file)
+  if lost_permissions != 0 { fail LogError.would_narrow_permissions }
+
   if horizon < @last_commit { _ = draft.add(:seal(horizon)) }
   kept.relocate((name, version) => draft.add(:version(@read(name, version))))
   (end, tail) = draft.finish(@last_commit, @pins)
@@ -565,6 +573,8 @@ fn Log.save_copy(self, edit kept: Index, horizon: CommitNumber) -> (Size, Tail) 
   @folder.rename(draft_name, log_name)
   (end, tail)
 }
+
+fn permissions_of(file: io.File) -> Int { file_details.metadata_of(file).mode & 0o777 }
 
 fn Writer.add_version(edit self, take record: Record) -> Version {
   record.version_at(@add(:version(record)))

@@ -234,7 +234,9 @@ test "nor after a rewrite that fails at any point" {
   has_failed = {
     _ = log.rewrite(index, each(1, 2))
     false
-  } catch io.Error(_) {
+  } catch e {
+    // The failing call may be one that gives the draft the log's permissions.
+    expect e is io.Error(_) | LogError(:would_narrow_permissions)
     true
   }
 

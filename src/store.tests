@@ -234,7 +234,7 @@ fn store_with_permissions(mode: Int, group: Int) -> Store {
 test "a vacuum that can't keep the log's group doesn't lock that group out" {
   var store = store_with_permissions(0o660, 50)
   files = copy Fs.files
-  expect store.vacuum() fails LogError(_)
+  expect store.vacuum() fails LogError.would_narrow_permissions
   expect Fs.files == files
 }
 
