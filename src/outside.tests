@@ -183,15 +183,21 @@ test "a second run is kept out, however it reaches the log and whatever the firs
 }
 
 // Plays `cp` as the run writes and syncs. It empties the log before one of those calls, and fills
-// it before the same one or a later one. They're counted from 0. The log's times don't show the
-// copy, as they wouldn't once the run had written again.
-type Copier { contents: List<u8>, empties_at: Int, fills_at: Int, call_count: Int = 0 }
+// it before the same one or a later one. They're counted from 0.
+type Copier {
+  contents: List<u8>,
+  empties_at: Int,
+  fills_at: Int,
+  moves_times: Bool = false,  // A copy within a tick of the disk's clock doesn't.
+  call_count: Int = 0,
+}
 
 fn Copier.take_turn(edit self) {
   if @call_count == @empties_at { Fs.files[log_path] = [] }
   if @call_count == @fills_at {
     written = copy Fs.files[log_path]
-    Fs.files[log_path] = concat([@contents, written[min(@contents.size, written.size)..]])
+    filled = concat([@contents, written[min(@contents.size, written.size)..]])
+    if @moves_times { Fs.write_file(log_path, filled) } else { Fs.files[log_path] = filled }
   }
 
   @call_count += 1
@@ -316,6 +322,22 @@ test "once a lookalike has been copied over the log, no step uses it or changes 
   files = copy Fs.files
   expect use_log(edit store, use) fails LogError.changed
   expect Fs.files == files
+}
+
+test "nor if it's copied in while a commit waits for the disk, and has that very commit" {
+  revise: List<Action> = [:revise(:silva)]
+  _ = make_lookalike("other", "Grade 2", [], has_long_ending: true)
+  _ = make_lookalike("club", "Grade 9", [], has_long_ending: true)
+  var other = Store.open("other"), store = Store.open("club"), told = Reports()
+  perform(edit other, edit told, revise)
+
+  (contents, sync) = (io.read("other/reports.log"), each(1, 3))
+  var copier = Copier { contents, empties_at: sync, fills_at: sync, moves_times: true }
+  with Disk = edit copier {
+    expect perform(edit store, edit told, revise) fails LogError.changed
+  }
+
+  expect io.read(log_path) == contents
 }
 
 test "its text is never shown, even if it's copied in during opening, and no time tells of that" {
