@@ -1,11 +1,5 @@
 # Notes
 
-## Open questions
-- What should `vacuum keep N` do when an earlier vacuum has already put some of the last N commits out
-  of reach? The ticket says that all from the earliest spared commit are then in reach, but those may
-  have lost versions, and showing them would break rule 8. So they stay out of reach. What's left of
-  their versions is still kept, as the ticket says, though without a pin nobody can read it.
-
 ## Rules that must always hold
 1. My transaction sees the store as it stood when I began, plus my own changes, and nothing else. If I
    began it at a point, it sees the store as it stood there, and can change nothing.
@@ -43,7 +37,8 @@
   version and a transaction that began before it is open and isn't read-only.
 - `vacuum keep N` keeps just what `vacuum` would if a pin were also at each of the last N commits. It
   spares commit 0 only if N is more than the last commit's number. N is ASCII digits, however many, may
-  have leading zeros, and is at least 1.
+  have leading zeros, and is at least 1. Any of those commits that are already out of reach stay so,
+  though what's left of their versions is kept.
 - A vacuum that removes something puts every commit before the earliest that it spares out of reach, in
   later runs too, and in stores from before there were pins. Plain `vacuum` spares only the last. Such a
   commit can be used only while a pin is at it, and no later vacuum brings it back. An open transaction

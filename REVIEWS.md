@@ -1,5 +1,7 @@
 # Reviews
 
+Both bugs below, and the four gaps of the review at 7bed4e4, were dealt with by the ticket at 18f05f8.
+
 ## 2027-01-06, at 7bed4e4
 
 A second look, where the review below didn't go. One more bug, which also needs an overwrite from
