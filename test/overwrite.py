@@ -5,6 +5,7 @@ import signal
 import subprocess
 
 PROGRAM = os.environ["PROGRAM"]
+MARK_END = 36
 
 
 def run(store, script):
@@ -15,25 +16,30 @@ def commit(name, text):
     return f"begin a\nwrite a {name} {text}\ncommit a\n"
 
 
-def backup_during_large_commit(count):
-    log = "large/reports.log"
-    run("large", commit("okafor", "Grade 9"))
+def backup_during_large_commit(store, count):
+    """Returns False if this script was held up for so long that it missed the commit."""
+    log = f"{store}/reports.log"
+    run(store, commit("okafor", "Grade 9"))
     subprocess.check_call(["cp", log, "backup"])
     with open("script", "w") as script:
         script.writelines(["begin t\n", *(f"write t r{i} Quick feet\n" for i in range(count))])
         script.write("commit t\n")
 
     with open("answers", "w") as answers:
-        with subprocess.Popen([PROGRAM, "large", "script"], stdout=answers) as running:
+        with subprocess.Popen([PROGRAM, store, "script"], stdout=answers) as running:
             while running.poll() is None and os.path.getsize(log) == os.path.getsize("backup"):
                 pass
             running.send_signal(signal.SIGSTOP)  # So the commit can't end while cp starts.
+            has_mark_moved = subprocess.call(["cmp", "-s", "-n", str(MARK_END), "backup", log]) != 0
             subprocess.call(["cp", "backup", log])
             running.send_signal(signal.SIGCONT)
 
+    if has_mark_moved:
+        return False
     with open("answers") as answers:
         assert "t committed\n" not in answers, "the lost commit was acknowledged"
     assert running.returncode == 2, running.returncode
+    return True
 
 
 def other_log_during_transaction(name, cp, ending):
@@ -54,7 +60,7 @@ def other_log_during_transaction(name, cp, ending):
     subprocess.check_call(["diff", "-r", ours, other])
 
 
-backup_during_large_commit(1_000_000)
+assert any(backup_during_large_commit(f"large{attempt}", 1_000_000) for attempt in range(5))
 other_log_during_transaction("plain", ["cp"], "")
 other_log_during_transaction("same-time", ["cp", "-p"], "")
 other_log_during_transaction("same-ending", ["cp"], commit("ito", "Brave " * 10_000))
