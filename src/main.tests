@@ -738,3 +738,148 @@ test "a whole draft that's later than the log stops the run with 2, and is named
     }
   })
 }
+
+test "neither reads nor abandoned work conflict, but two deletions of a missing report do"
+    with scenarios {
+  with_tool(() => expect_answers([
+    ("begin ann", "ann began"),
+    ("write ann okafor First choice", "ann wrote okafor"),
+    ("write ann silva First choice", "ann wrote silva"),
+    ("commit ann", "ann committed"),
+    ("begin ann", "ann began"),
+    ("begin bo", "bo began"),
+    ("begin cy", "cy began"),
+    ("begin dee", "dee began"),
+    ("read ann silva", "ann read silva: First choice"),
+    ("read bo okafor", "bo read okafor: First choice"),
+    ("write cy okafor Never saved", "cy wrote okafor"),
+    ("abandon cy", "cy abandoned"),
+    ("write ann okafor Second choice", "ann wrote okafor"),
+    ("delete ann ito", "ann deleted ito"),
+    ("write bo silva Second choice", "bo wrote silva"),
+    ("delete dee ito", "dee deleted ito"),
+    ("commit ann", "ann committed"),
+    ("commit dee", "dee saved nothing: conflict on ito"),
+    ("begin cy", "cy began"),
+    ("commit cy", "cy committed"),
+    ("commit bo", "bo committed"),
+    ("versions silva", "silva: written by commit 1, written by commit 3"),
+  ]))
+}
+
+test "the transactions that a script leaves open are abandoned in order of name" with scenarios {
+  with_tool(() => {
+    expect run_script(["begin zoe", "begin ann", "begin Bo"]) == CommandResult {
+      stdout: "zoe began\nann began\nBo began\nBo abandoned\nann abandoned\nzoe abandoned\n",
+    }
+  })
+}
+
+test "a point is a commit's number only if it's all digits, so a pin can be called -1"
+    with scenarios {
+  with_tool(() => {
+    _ = run_command("club", input: grade_okafor([1, 2, 3]))
+    expect_answers_until(["restore old Board", "pins"], "transaction old is read-only", [
+      ("pin -1 003", "pinned -1 at commit 3"),
+      ("pin Board -1", "pinned Board at commit 3"),
+      ("begin old -1", "old began at commit 3"),
+      ("compare old Board", "old matches commit 3"),
+    ])
+  })
+}
+
+test "a mistake's line number counts blank lines and comments" with scenarios {
+  with_tool(() => {
+    _ = run_command("club", input: "{grade_okafor([1, 2, 3])}pin -1\npin Board\n")
+    expect run_script(["pins", "", "# A pin never moves.", "pin board 1", "pin Board 1"])
+      == CommandResult {
+        exit_code: 1,
+        stdout: "pins: -1 at commit 3, Board at commit 3\npinned board at commit 1\n",
+        stderr: "scout: line 5: there's already a pin called Board\n",
+      }
+  })
+}
+
+test "a script may have a byte-order mark, CR LF and tabs, and its names are taken as they are"
+    with scenarios {
+  with_tool(() => {
+    script: List<Text> = [
+      "\u{feff}begin ann",
+      "",
+      "  # From the away match",
+      " write\tann  núñez  Quick,  plays #9 \t",
+      "write ann nunez Another player",
+      "write ann Silva Tall",
+      "read ann núñez",
+      "read ann silva",
+      "list ann",
+      "commit ann",
+    ]
+
+    write_file("visit", script.map(line => "{line}\r\n").join(""))
+    expect run_command("club visit") == CommandResult {
+      stdout: lines([
+        "ann began",
+        "ann wrote núñez",
+        "ann wrote nunez",
+        "ann wrote Silva",
+        "ann read núñez: Quick,  plays #9",
+        "ann found no silva",
+        "ann sees: Silva nunez núñez",
+        "ann committed",
+      ]),
+    }
+  })
+}
+
+// Gives the store's folder one file, which a run has to refuse, leave as it is, and add nothing to.
+fn expect_refused_file(name: Str, contents: Str, message: Str) {
+  write_file("club/{name}", contents)
+  expect run_script(["pins"]) == CommandResult { exit_code: 2, stderr: "scout: {message}\n" }
+  expect read_file("club/{name}") == contents
+  expect store_files() == ["club/{name}"]
+}
+
+fn store_files() -> List<Text> {
+  main_host().edit_disk((edit disk) => disk.files.keys()).filter(path => path.starts_with("club/"))
+}
+
+test "a missing script stops the run with 2, though there are steps on standard input"
+    with scenarios {
+  with_tool(() => {
+    expect run_command("club nightly", input: "pins\n")
+      == CommandResult { exit_code: 2, stderr: "scout: \"nightly\": no such file or folder\n" }
+    expect store_files().is_empty()
+  })
+}
+
+test "a log that isn't a store stops the run with 2, and is left alone" with scenarios {
+  with_tool(
+    () => expect_refused_file(
+      "reports.log",
+      "Notes on the away match, kept by hand\n",
+      "reports.log isn't a store of reports",
+    )
+  )
+}
+
+test "a damaged log stops the run with 2, and is left alone" with scenarios {
+  with_tool(
+    () => expect_refused_file(
+      "reports.log",
+      "scout reports 1\nThe rest of this log was typed over, and has neither a mark nor a commit.\n",
+      "reports.log is damaged at byte 16",
+    )
+  )
+}
+
+test "part of a draft with no log beside it stops the run with 2, and is left alone"
+    with scenarios {
+  with_tool(
+    () => expect_refused_file(
+      "reports.draft",
+      "scout reports 1\n{"half of what a vacuum had copied ".repeat(4)}",
+      "reports.log is missing, and reports.draft may have some of its reports",
+    )
+  )
+}
