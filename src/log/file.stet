@@ -1,0 +1,138 @@
+// An open log or draft. Every write to one goes through here.
+part of log
+
+pub const default_buffer_size = 1 << 20
+
+// Adds entries to the log's file, or to a draft.
+type Writer {
+  file: io.File,
+  stamp: Stamp,  // as this run last left the file
+  // Frames are gathered until there are this many bytes, and then written together.
+  buffer_size: Size,
+  written_size: Size = first_entry,  // where `unwritten` goes in the file
+  unwritten: List<u8> = [],
+  tail: Tail = Tail { start: first_entry, checksum: 0 },
+}
+
+fn Writer.of(take file: io.File, buffer_size: Size) -> Writer {
+  stamp = Stamp.of(file)
+  Writer { file, stamp, buffer_size }
+}
+
+fn Writer.draft(folder: io.Folder, buffer_size: Size) -> Writer {
+  var draft = Writer.of(folder.create_new(draft_name, replacing: log_name), buffer_size)
+  draft.write_at(0, signature)
+  draft
+}
+
+fn Writer.add_version(edit self, take record: Record) -> Version {
+  record.version_at(@add(:version(record)))
+}
+
+fn Writer.add(edit self, entry: Entry) -> Place {
+  framed = encode(entry)
+  place = Place { offset: @written_size + @unwritten.size, size: framed.size }
+  @unwritten.extend(framed)
+  if @unwritten.size >= @buffer_size { @flush() }
+  place
+}
+
+// `trailer` goes after the entries, where the next one will overwrite it.
+fn Writer.flush(edit self, trailer: [u8] = []) {
+  var pending = replace(edit @unwritten, [])
+  end: Size = @written_size + pending.size
+  @tail.checksum = crc.crc32c(@tail.checksum, pending)
+  pending.extend(trailer)
+  @write_at(@written_size, pending)
+  pending.clear()
+  (@written_size, @unwritten) = (end, pending)
+}
+
+fn Writer.seal(edit self, commit: CommitNumber) {
+  _ = @add(:seal(commit))
+  @save()
+}
+
+// Makes what has been added durable, and moves the mark past it.
+fn Writer.save(edit self) {
+  end: Size = @written_size + @unwritten.size
+  @flush(trailer: mark_for(end))
+  @set_mark(end)
+}
+
+// Makes the file durable, and then commits the bytes before `end`.
+fn Writer.set_mark(edit self, end: Size) {
+  claim before io.File.write_at(_, _, _) { io.File.sync returned _ }
+  claim if succeeds { io.File.write_at returned _ }
+  claim if succeeds {
+    after io.File.write_at(_, _, _) returned _ { io.File.sync returned _ }
+  }
+
+  @file.sync()
+  @write_at(signature.size, mark_for(end))
+  @file.sync()
+}
+
+// Cuts off what follows `end`, and puts a copy of the mark there. It leaves a spare byte for the
+// caller to cut off. If the sync fails, the copy still reads back, and without that byte the next
+// recovery would trust it.
+fn Writer.restore_copy_of_mark(edit self, end: Size) {
+  claim if succeeds {
+    after io.File.write_at(_, _, _) returned _ { io.File.sync returned _ }
+  }
+
+  @resize(end)  // A new block whose sync has failed can stay lost until it's cut off.
+  @resize(end + mark_size + 1)
+  @write_at(end, mark_for(end))
+  @file.sync()
+}
+
+// Makes a draft ready to take the log's place. Returns where its committed bytes end, and its tail.
+fn Writer.finish(take self, last_commit: CommitNumber, pins: Pins) -> (Size, Tail) {
+  _ = @add(:seal(last_commit))
+  for name, commit in pins { _ = @add(:pin(name, commit)) }
+  @save()
+  (take @file).close()
+  (@written_size, @tail)
+}
+
+// A write would hide another program's from the stamp, so that's checked just before each one.
+fn Writer.write_at(edit self, at: Size, contents: [u8]) {
+  @check_untouched()
+  @file.write_at(at, contents)
+  @stamp = Stamp.of(@file)
+}
+
+fn Writer.resize(edit self, size: Size) {
+  @check_untouched()
+  @file.resize(size)
+  @stamp = Stamp.of(@file)
+}
+
+fn Writer.check_untouched(self) {
+  if Stamp.of(@file) != @stamp { fail LogError.changed }
+}
+
+// Fails unless the file has the log's name, and its stamp, marks and tail are as this run left
+// them. Otherwise a commit would be lost or ruin a backup that's been restored, and a rewrite would
+// replace that backup.
+fn Writer.check_in_place(self, folder: io.Folder) {
+  (end, mark) = (@written_size, mark_for(@written_size))
+  is_in_place = checksum_between(@file, @tail.start, end) == @tail.checksum
+    and @file.read_exact(signature.size, mark_size) == mark
+    and @file.read_exact(end, mark_size) == mark
+    and folder.stat(log_name) is some(named)
+    and named.is_same_file(@file.stat())
+    and named.size == end + mark_size
+
+  if not is_in_place { fail LogError.changed }
+  @check_untouched()
+}
+
+// Ends a step by reading its work back, since a program that ignores the lock, as `cp` does, may
+// have overwritten that meanwhile.
+fn Writer.confirm(edit self, folder: io.Folder) {
+  next_tail = read_tail(@file, @written_size)  // It's read first, so that the check vouches for it.
+  @check_in_place(folder)
+  @tail = next_tail
+}
