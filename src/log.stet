@@ -50,7 +50,7 @@ pub InUse is Shown {
 pub program_only type Log {
   // It's kept open, since its path may come to lead to another store. It follows no links.
   folder: io.Folder,
-  writer: Writer,
+  file: LogFile,
   pub readonly last_commit: CommitNumber,
   // A vacuum may have removed versions that were seen before this commit, but none from here on.
   pub readonly horizon: CommitNumber,
@@ -71,7 +71,7 @@ pub fn Log.read(self, name: Str, version: Version) -> Record {
   }
 
   damage = LogError.damaged(version.place.offset)
-  framed = @writer.file.read_exact(version.place.offset, version.place.size) else fail damage
+  framed = @file.handle.read_exact(version.place.offset, version.place.size) else fail damage
   some(:version(record)) = decode(framed) else fail damage
   if record.name != name or record.version_at(version.place) != version { fail damage }
   record
@@ -79,8 +79,8 @@ pub fn Log.read(self, name: Str, version: Version) -> Record {
 
 // Fails if anything else has touched the log. A step calls this once, before all of its reads. A
 // change that failed may have touched it too, so from then on only the reads are checked.
-pub fn Log.check_untouched(self) {
-  if not @has_failed { @writer.check_untouched() }
+pub fn Log.check_stamp(self) {
+  if not @has_failed { @file.check_stamp() }
 }
 
 // Once a change to the log has failed, every later one is refused before it writes.
@@ -90,11 +90,11 @@ spec fn stops_at_failure(now: Log, was: Log, is_failure: Bool) -> Bool {
 }
 
 spec fn is_read_back() -> Bool {
-  after io.File.write_at(_, _, _) returned _ { Writer.check_in_place returned _ }
+  after io.File.write_at(_, _, _) returned _ { LogFile.check_stamp_name_and_bytes returned _ }
 }
 
 spec fn was_added(name: Str, text: Text?, version: Version) -> Bool {
-  any Writer.add(_, entry) returned place {
+  any LogFile.add(_, entry) returned place {
     place == version.place
       and entry is :version(record)
       and record.name == name
@@ -122,31 +122,33 @@ pub fn Log.commit(edit self, changes: Map<Text, Text?>) -> Map<Text, Version> {
   }
 
   // However large the commit is, the mark moves only once, and only after the seal was added.
-  claim Writer.set_mark.calls.size <= 1
-  claim before Writer.set_mark(_, _) { last Writer.add(_, entry) returned _ and entry is :seal(_) }
+  claim LogFile.set_mark.calls.size <= 1
+  claim before LogFile.set_mark(_, _) {
+    last LogFile.add(_, entry) returned _ and entry is :seal(_)
+  }
 
   // Every write is synced before it returns.
-  claim if succeeds { Writer.set_mark returned _ }
+  claim if succeeds { LogFile.set_mark returned _ }
   claim if succeeds {
     after io.File.write_at(_, _, _) returned _ { io.File.sync returned _ }
   }
 
-  claim before io.File.write_at(_, _, _) { Writer.check_in_place returned _ }
+  claim before io.File.write_at(_, _, _) { LogFile.check_stamp_name_and_bytes returned _ }
   claim if succeeds { is_read_back() }
   claim stops_at_failure(self, old self, fails)
 
   if @has_failed { fail LogError.needs_reopening }
   @has_failed = true
-  @writer.check_in_place(@folder)
+  @file.check_stamp_name_and_bytes(@folder)
 
   commit = @last_commit + 1
   var versions = Map<Text, Version>()
   for name, text in changes {
-    versions[name] = @writer.add_version(Record { name, commit, text })
+    versions[name] = @file.add_version(Record { name, commit, text })
   }
 
-  @writer.seal(commit)
-  @writer.confirm(@folder)
+  @file.seal(commit)
+  @file.check_and_reset_tail(@folder)
 
   @last_commit = commit
   @has_failed = false
@@ -175,23 +177,23 @@ pub fn Log.unpin(edit self, name: Str) {
 
 fn Log.save_alone(edit self, entry: Entry) {
   // The mark moves once, after the entry was added, and every write is synced before it returns.
-  claim Writer.set_mark.calls.size <= 1
-  claim before Writer.set_mark(_, _) { last Writer.add(_, added) returned _ and added == entry }
-  claim if succeeds { Writer.set_mark returned _ }
+  claim LogFile.set_mark.calls.size <= 1
+  claim before LogFile.set_mark(_, _) { last LogFile.add(_, added) returned _ and added == entry }
+  claim if succeeds { LogFile.set_mark returned _ }
   claim if succeeds {
     after io.File.write_at(_, _, _) returned _ { io.File.sync returned _ }
   }
 
-  claim before io.File.write_at(_, _, _) { Writer.check_in_place returned _ }
+  claim before io.File.write_at(_, _, _) { LogFile.check_stamp_name_and_bytes returned _ }
   claim if succeeds { is_read_back() }
   claim stops_at_failure(self, old self, fails)
 
   if @has_failed { fail LogError.needs_reopening }
   @has_failed = true
-  @writer.check_in_place(@folder)
-  _ = @writer.add(entry)
-  @writer.save()
-  @writer.confirm(@folder)
+  @file.check_stamp_name_and_bytes(@folder)
+  _ = @file.add(entry)
+  @file.save()
+  @file.check_and_reset_tail(@folder)
   @has_failed = false
 }
 
@@ -206,7 +208,7 @@ pub fn Log.rewrite(edit self, take kept: Index, horizon: CommitNumber) -> Index 
 
   // Copying takes a while, so the log is checked after that.
   claim before io.Folder.rename(_, _, _) {
-    after io.File.write_at(_, _, _) returned _ { Writer.check_in_place returned _ }
+    after io.File.write_at(_, _, _) returned _ { LogFile.check_stamp_name_and_bytes returned _ }
   }
 
   // The copy is on the disk before it takes the log's name, and so is the name before this returns.
@@ -216,7 +218,7 @@ pub fn Log.rewrite(edit self, take kept: Index, horizon: CommitNumber) -> Index 
 
   claim if succeeds { io.Folder.rename(_, draft_name, log_name) returned _ }
   claim if succeeds {
-    after io.Folder.rename(_, _, _) returned _ { Writer.check_in_place returned _ }
+    after io.Folder.rename(_, _, _) returned _ { LogFile.check_stamp_name_and_bytes returned _ }
   }
 
   claim stops_at_failure(self, old self, fails)
@@ -226,7 +228,7 @@ pub fn Log.rewrite(edit self, take kept: Index, horizon: CommitNumber) -> Index 
 
   if @has_failed { fail LogError.needs_reopening }
   @has_failed = true
-  @writer.check_in_place(@folder)
+  @file.check_stamp_name_and_bytes(@folder)
 
   (end, tail) = @save_copy(edit kept, horizon) catch e {
     // The draft may be what filled the disk. If it can't be removed now, the next `open` does that.
@@ -234,11 +236,11 @@ pub fn Log.rewrite(edit self, take kept: Index, horizon: CommitNumber) -> Index 
     fail e
   }
 
-  var writer = Writer.of(open_locked(@folder), @writer.buffer_size)
-  (writer.written_size, writer.tail) = (end, tail)
-  writer.confirm(@folder)
+  var file = LogFile.of(open_locked(@folder), @file.buffer_size)
+  (file.written_size, file.tail) = (end, tail)
+  file.check_and_reset_tail(@folder)
 
-  @writer = writer
+  @file = file
   @horizon = horizon
   @has_failed = false
   kept

@@ -25,7 +25,7 @@ fn one_change(name: Str, text: Text?) -> Map<Text, Text?> { Map.of_pairs([(copy 
 fn commit_twice() -> Size {
   var log = open_log()
   _ = log.commit(one_change("okafor", "quick"))
-  first_end = log.writer.written_size
+  first_end = log.file.written_size
   _ = log.commit(Map.of_pairs([("okafor", none), ("silva", some("tall"))]))
   first_end
 }
@@ -122,10 +122,10 @@ test "a commit lasts, even if it's written where an earlier try at restoring the
     _ = log.commit(one_change("okafor", "x".repeat(3985)))
 
     // A block holds 4,096 bytes, so the mark's copy lies across two.
-    expect 4096 - mark_size < log.writer.written_size < 4096
+    expect 4096 - mark_size < log.file.written_size < 4096
 
-    log.writer.file.resize(log.writer.written_size)
-    log.writer.file.sync()
+    log.file.handle.resize(log.file.written_size)
+    log.file.handle.sync()
   }
 
   Disk.failing_changes = [each(0..10)]
@@ -180,18 +180,18 @@ test "a draft is left beside a damaged log, and removed beside a sound one" {
 test "versions that are out of order are damage" {
   var log = open_log()
   for commit in [2, each(1, 2)] {
-    _ = log.writer.add_version(Record { name: "okafor", commit, text: "quick" })
+    _ = log.file.add_version(Record { name: "okafor", commit, text: "quick" })
   }
 
-  log.writer.seal(2)
+  log.file.seal(2)
   _ = take log
   expect saved_records() fails LogError.damaged(_)
 }
 
 test "a seal that's older than a version before it is damage" {
   var log = open_log()
-  _ = log.writer.add_version(Record { name: "okafor", commit: 2, text: "quick" })
-  log.writer.seal(1)
+  _ = log.file.add_version(Record { name: "okafor", commit: 2, text: "quick" })
+  log.file.seal(1)
   _ = take log
   expect saved_records() fails LogError.damaged(_)
 }

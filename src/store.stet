@@ -172,12 +172,12 @@ pub fn Store.begin_at(edit self, transaction: Str, point: Point) -> CommitNumber
   snapshot
 }
 
-spec fn is_unreadable() -> Bool { Log.check_untouched failed _ or Log.read failed _ }
+spec fn is_unreadable() -> Bool { Log.check_stamp failed _ or Log.read failed _ }
 
 // Returns a report's text as the transaction sees it, or none if it sees no such report.
 pub fn Store.read(self, transaction: Str, name: Str) -> Text? {
   claim fails == (not @transactions.has(transaction) or is_unreadable())
-  claim before Log.read(_, _, _) { Log.check_untouched returned _ }
+  claim before Log.read(_, _, _) { Log.check_stamp returned _ }
   claim if succeeds and @transactions.get(transaction) is some(work) {
     if work.changes.get(name) is some(own_text) {
       result == own_text
@@ -191,7 +191,7 @@ pub fn Store.read(self, transaction: Str, name: Str) -> Text? {
   }
 
   reader = @transactions.get(transaction) else fail Misuse.not_open(transaction)
-  @log.check_untouched()
+  @log.check_stamp()
   @text_seen_by(reader, name)
 }
 
@@ -534,10 +534,10 @@ pub fn Store.compare(self, transaction: Str, point: Point) -> (CommitNumber, Lis
   claim if succeeds { result.0 == commit_of(@log, point) }
   claim if succeeds { @is_listed(transaction, result.0, result.1) }
   claim fails == (not @can_compare(transaction, point) or is_unreadable())
-  claim before Log.read(_, _, _) { Log.check_untouched returned _ }
+  claim before Log.read(_, _, _) { Log.check_stamp returned _ }
 
   commit = @commit_within(transaction, point)
-  @log.check_untouched()
+  @log.check_stamp()
   (commit, @differences(transaction, commit))
 }
 
@@ -614,7 +614,7 @@ spec fn was_fetched(name: Str, found: Version?, text: Text?) -> Bool {
 pub fn Store.restore(edit self, transaction: Str, point: Point, only: Str?) -> (CommitNumber, Int) {
   spec is_allowed = (old self).may_write(transaction) and (old self).can_compare(transaction, point)
   claim fails == (not is_allowed or is_unreadable())
-  claim before Log.read(_, _, _) { Log.check_untouched returned _ }
+  claim before Log.read(_, _, _) { Log.check_stamp returned _ }
   claim if succeeds { result.0 == commit_of(@log, point) }
   claim others_are_kept(self, old self, transaction) and saves_nothing(self, old self)
   claim if fails { identical(@transactions, old @transactions) }
@@ -634,7 +634,7 @@ pub fn Store.restore(edit self, transaction: Str, point: Point, only: Str?) -> (
 
   commit = @commit_within(transaction, point)
   if @transactions[transaction].is_read_only { fail Misuse.read_only(transaction) }
-  @log.check_untouched()
+  @log.check_stamp()
 
   names: List<Text> = match only {
     some(name) => if @change_since(transaction, name, commit) is none { [] } else { [name] }

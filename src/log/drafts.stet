@@ -26,22 +26,22 @@ fn create_log(folder: io.Folder, buffer_size: Size) {
   if is_from_vacuum { fail LogError.only_a_draft }
 
   remove_draft(folder)
-  _ = Writer.draft(folder, buffer_size).finish(0, Pins())
+  _ = LogFile.draft(folder, buffer_size).finish(0, Pins())
   folder.rename(draft_name, log_name)
 }
 
 // Returns where the copy's committed bytes end, and its tail.
 fn Log.save_copy(self, edit kept: Index, horizon: CommitNumber) -> (Size, Tail) {
-  var draft = Writer.draft(@folder, @writer.buffer_size)
+  var draft = LogFile.draft(@folder, @file.buffer_size)
 
   // This comes before any entry, or a kill could leave a draft that others can't read or clear.
-  lost_permissions = permissions_of(@writer.file) & ~permissions_of(draft.file)
+  lost_permissions = permissions_of(@file.handle) & ~permissions_of(draft.handle)
   if lost_permissions != 0 { fail LogError.would_narrow_permissions }
 
   if horizon < @last_commit { _ = draft.add(:seal(horizon)) }
   kept.relocate((name, version) => draft.add(:version(@read(name, version))))
   (end, tail) = draft.finish(@last_commit, @pins)
-  @writer.check_in_place(@folder)
+  @file.check_stamp_name_and_bytes(@folder)
   @folder.rename(draft_name, log_name)
   (end, tail)
 }

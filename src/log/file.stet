@@ -3,9 +3,8 @@ part of log
 
 pub const default_buffer_size = 1 << 20
 
-// Adds entries to the log's file, or to a draft.
-type Writer {
-  file: io.File,
+type LogFile {
+  handle: io.File,
   stamp: Stamp,  // as this run last left the file
   // Frames are gathered until there are this many bytes, and then written together.
   buffer_size: Size,
@@ -14,22 +13,22 @@ type Writer {
   tail: Tail = Tail { start: first_entry, checksum: 0 },
 }
 
-fn Writer.of(take file: io.File, buffer_size: Size) -> Writer {
-  stamp = Stamp.of(file)
-  Writer { file, stamp, buffer_size }
+fn LogFile.of(take handle: io.File, buffer_size: Size) -> LogFile {
+  stamp = Stamp.of(handle)
+  LogFile { handle, stamp, buffer_size }
 }
 
-fn Writer.draft(folder: io.Folder, buffer_size: Size) -> Writer {
-  var draft = Writer.of(folder.create_new(draft_name, replacing: log_name), buffer_size)
+fn LogFile.draft(folder: io.Folder, buffer_size: Size) -> LogFile {
+  var draft = LogFile.of(folder.create_new(draft_name, replacing: log_name), buffer_size)
   draft.write_at(0, signature)
   draft
 }
 
-fn Writer.add_version(edit self, take record: Record) -> Version {
+fn LogFile.add_version(edit self, take record: Record) -> Version {
   record.version_at(@add(:version(record)))
 }
 
-fn Writer.add(edit self, entry: Entry) -> Place {
+fn LogFile.add(edit self, entry: Entry) -> Place {
   framed = encode(entry)
   place = Place { offset: @written_size + @unwritten.size, size: framed.size }
   @unwritten.extend(framed)
@@ -38,7 +37,7 @@ fn Writer.add(edit self, entry: Entry) -> Place {
 }
 
 // `trailer` goes after the entries, where the next one will overwrite it.
-fn Writer.flush(edit self, trailer: [u8] = []) {
+fn LogFile.flush(edit self, trailer: [u8] = []) {
   var pending = replace(edit @unwritten, [])
   end: Size = @written_size + pending.size
   @tail.checksum = crc.crc32c(@tail.checksum, pending)
@@ -48,35 +47,35 @@ fn Writer.flush(edit self, trailer: [u8] = []) {
   (@written_size, @unwritten) = (end, pending)
 }
 
-fn Writer.seal(edit self, commit: CommitNumber) {
+fn LogFile.seal(edit self, commit: CommitNumber) {
   _ = @add(:seal(commit))
   @save()
 }
 
 // Makes what has been added durable, and moves the mark past it.
-fn Writer.save(edit self) {
+fn LogFile.save(edit self) {
   end: Size = @written_size + @unwritten.size
   @flush(trailer: mark_for(end))
   @set_mark(end)
 }
 
 // Makes the file durable, and then commits the bytes before `end`.
-fn Writer.set_mark(edit self, end: Size) {
+fn LogFile.set_mark(edit self, end: Size) {
   claim before io.File.write_at(_, _, _) { io.File.sync returned _ }
   claim if succeeds { io.File.write_at returned _ }
   claim if succeeds {
     after io.File.write_at(_, _, _) returned _ { io.File.sync returned _ }
   }
 
-  @file.sync()
+  @handle.sync()
   @write_at(signature.size, mark_for(end))
-  @file.sync()
+  @handle.sync()
 }
 
 // Cuts off what follows `end`, and puts a copy of the mark there. It leaves a spare byte for the
 // caller to cut off. If the sync fails, the copy still reads back, and without that byte the next
 // recovery would trust it.
-fn Writer.restore_copy_of_mark(edit self, end: Size) {
+fn LogFile.restore_copy_of_mark(edit self, end: Size) {
   claim if succeeds {
     after io.File.write_at(_, _, _) returned _ { io.File.sync returned _ }
   }
@@ -84,55 +83,57 @@ fn Writer.restore_copy_of_mark(edit self, end: Size) {
   @resize(end)  // A new block whose sync has failed can stay lost until it's cut off.
   @resize(end + mark_size + 1)
   @write_at(end, mark_for(end))
-  @file.sync()
+  @handle.sync()
 }
 
 // Makes a draft ready to take the log's place. Returns where its committed bytes end, and its tail.
-fn Writer.finish(take self, last_commit: CommitNumber, pins: Pins) -> (Size, Tail) {
+fn LogFile.finish(take self, last_commit: CommitNumber, pins: Pins) -> (Size, Tail) {
   _ = @add(:seal(last_commit))
   for name, commit in pins { _ = @add(:pin(name, commit)) }
   @save()
-  (take @file).close()
+  (take @handle).close()
   (@written_size, @tail)
 }
 
 // A write would hide another program's from the stamp, so that's checked just before each one.
-fn Writer.write_at(edit self, at: Size, contents: [u8]) {
-  @check_untouched()
-  @file.write_at(at, contents)
-  @stamp = Stamp.of(@file)
+fn LogFile.write_at(edit self, at: Size, contents: [u8]) {
+  @check_stamp()
+  @handle.write_at(at, contents)
+  @stamp = Stamp.of(@handle)
 }
 
-fn Writer.resize(edit self, size: Size) {
-  @check_untouched()
-  @file.resize(size)
-  @stamp = Stamp.of(@file)
+fn LogFile.resize(edit self, size: Size) {
+  @check_stamp()
+  @handle.resize(size)
+  @stamp = Stamp.of(@handle)
 }
 
-fn Writer.check_untouched(self) {
-  if Stamp.of(@file) != @stamp { fail LogError.changed }
+// The quick check, which reads none of the file. It fails if the size or the times have changed.
+fn LogFile.check_stamp(self) {
+  if Stamp.of(@handle) != @stamp { fail LogError.changed }
 }
 
-// Fails unless the file has the log's name, and its stamp, marks and tail are as this run left
-// them. Otherwise a commit would be lost or ruin a backup that's been restored, and a rewrite would
-// replace that backup.
-fn Writer.check_in_place(self, folder: io.Folder) {
+// The full check. It fails unless the file has the log's name, and its stamp, marks and tail are as
+// this run left them. Otherwise a commit would be lost or ruin a backup that's been restored, and a
+// rewrite would replace that backup.
+fn LogFile.check_stamp_name_and_bytes(self, folder: io.Folder) {
   (end, mark) = (@written_size, mark_for(@written_size))
-  is_in_place = checksum_between(@file, @tail.start, end) == @tail.checksum
-    and @file.read_exact(signature.size, mark_size) == mark
-    and @file.read_exact(end, mark_size) == mark
+  is_in_place = checksum_between(@handle, @tail.start, end) == @tail.checksum
+    and @handle.read_exact(signature.size, mark_size) == mark
+    and @handle.read_exact(end, mark_size) == mark
     and folder.stat(log_name) is some(named)
-    and named.is_same_file(@file.stat())
+    and named.is_same_file(@handle.stat())
     and named.size == end + mark_size
 
   if not is_in_place { fail LogError.changed }
-  @check_untouched()
+  @check_stamp()
 }
 
-// Ends a step by reading its work back, since a program that ignores the lock, as `cp` does, may
-// have overwritten that meanwhile.
-fn Writer.confirm(edit self, folder: io.Folder) {
-  next_tail = read_tail(@file, @written_size)  // It's read first, so that the check vouches for it.
-  @check_in_place(folder)
+// Ends a step with the full check, which reads its work back in case that has been overwritten. The
+// tail then shrinks to its usual size, so that the next check doesn't read all of that work again.
+fn LogFile.check_and_reset_tail(edit self, folder: io.Folder) {
+  // It's read first, so that the check vouches for it.
+  next_tail = read_tail(@handle, @written_size)
+  @check_stamp_name_and_bytes(folder)
   @tail = next_tail
 }

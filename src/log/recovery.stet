@@ -35,25 +35,25 @@ pub fn Log.open(take folder: io.Folder, buffer_size: Size) -> (Log, Index) {
   if not folder.exists(log_name) { create_log(folder, buffer_size) }
 
   folder.sync()  // The run that gave the log its name may have been killed before it synced that.
-  var writer = Writer.of(open_locked(folder), buffer_size)
-  end = committed_end(writer.file)
-  Contents { index, last_commit, horizon, pins } = replay(writer.file, end)
-  (writer.written_size, writer.tail) = (end, read_tail(writer.file, end))
+  var file = LogFile.of(open_locked(folder), buffer_size)
+  end = committed_end(file.handle)
+  Contents { index, last_commit, horizon, pins } = replay(file.handle, end)
+  (file.written_size, file.tail) = (end, read_tail(file.handle, end))
 
   // A vacuum copies only what's committed, so a later draft means that the log has been put back.
   if last_commit_of_draft(folder) is some(draft_commit) and draft_commit > last_commit {
     fail LogError.later_draft(draft_commit, last_commit)
   }
 
-  writer.check_untouched()
+  file.check_stamp()
   remove_draft(folder)
-  if not ends_with_mark(writer.file, end) { writer.restore_copy_of_mark(end) }
+  if not ends_with_mark(file.handle, end) { file.restore_copy_of_mark(end) }
 
   // The size and the mark that were read may not have reached the disk, so they're written again.
-  writer.resize(end + mark_size)
-  writer.set_mark(end)
-  writer.check_in_place(folder)
-  (Log { folder, writer, last_commit, horizon, pins }, index)
+  file.resize(end + mark_size)
+  file.set_mark(end)
+  file.check_stamp_name_and_bytes(folder)
+  (Log { folder, file, last_commit, horizon, pins }, index)
 }
 
 // The folder's lock isn't enough, since a hard link in another folder can lead to the same file.
