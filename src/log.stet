@@ -230,14 +230,13 @@ pub fn Log.rewrite(edit self, take kept: Index, horizon: CommitNumber) -> Index 
   @has_failed = true
   @file.check_stamp_name_and_bytes(@folder)
 
-  (end, tail) = @save_copy(edit kept, horizon) catch e {
+  tail = @save_copy(edit kept, horizon) catch e {
     // The draft may be what filled the disk. If it can't be removed now, the next `open` does that.
     remove_draft(@folder) catch _ {}
     fail e
   }
 
-  var file = LogFile.of(open_locked(@folder), @file.buffer_size)
-  (file.written_size, file.tail) = (end, tail)
+  var file = LogFile.of(open_locked(@folder), tail, @file.buffer_size)
   file.check_and_reset_tail(@folder)
 
   @file = file

@@ -25,7 +25,7 @@ fn one_change(name: Str, text: Text?) -> Map<Text, Text?> { Map.of_pairs([(copy 
 fn commit_twice() -> Size {
   var log = open_log()
   _ = log.commit(one_change("okafor", "quick"))
-  first_end = log.file.written_size
+  first_end = log.file.tail.end
   _ = log.commit(Map.of_pairs([("okafor", none), ("silva", some("tall"))]))
   first_end
 }
@@ -122,9 +122,9 @@ test "a commit lasts, even if it's written where an earlier try at restoring the
     _ = log.commit(one_change("okafor", "x".repeat(3985)))
 
     // A block holds 4,096 bytes, so the mark's copy lies across two.
-    expect 4096 - mark_size < log.file.written_size < 4096
+    expect 4096 - mark_size < log.file.tail.end < 4096
 
-    log.file.handle.resize(log.file.written_size)
+    log.file.handle.resize(log.file.tail.end)
     log.file.handle.sync()
   }
 

@@ -30,8 +30,9 @@ fn create_log(folder: io.Folder, buffer_size: Size) {
   folder.rename(draft_name, log_name)
 }
 
-// Returns where the copy's committed bytes end, and its tail.
-fn Log.save_copy(self, edit kept: Index, horizon: CommitNumber) -> (Size, Tail) {
+// Copies the pins and the versions in `kept` to a draft, gives that the log's name, and returns its
+// tail.
+fn Log.save_copy(self, edit kept: Index, horizon: CommitNumber) -> Tail {
   var draft = LogFile.draft(@folder, @file.buffer_size)
 
   // This comes before any entry, or a kill could leave a draft that others can't read or clear.
@@ -40,10 +41,10 @@ fn Log.save_copy(self, edit kept: Index, horizon: CommitNumber) -> (Size, Tail) 
 
   if horizon < @last_commit { _ = draft.add(:seal(horizon)) }
   kept.relocate((name, version) => draft.add(:version(@read(name, version))))
-  (end, tail) = draft.finish(@last_commit, @pins)
+  tail = draft.finish(@last_commit, @pins)
   @file.check_stamp_name_and_bytes(@folder)
   @folder.rename(draft_name, log_name)
-  (end, tail)
+  tail
 }
 
 fn permissions_of(file: io.File) -> Int { file_details.metadata_of(file).mode & 0o777 }

@@ -6,20 +6,20 @@ pub const default_buffer_size = 1 << 20
 type LogFile {
   handle: io.File,
   stamp: Stamp,  // as this run last left the file
+  tail: Tail,    // which ends where `unwritten` goes
+  unwritten: List<u8> = [],
   // Frames are gathered until there are this many bytes, and then written together.
   buffer_size: Size,
-  written_size: Size = first_entry,  // where `unwritten` goes in the file
-  unwritten: List<u8> = [],
-  tail: Tail = Tail { start: first_entry, checksum: 0 },
 }
 
-fn LogFile.of(take handle: io.File, buffer_size: Size) -> LogFile {
+fn LogFile.of(take handle: io.File, tail: Tail, buffer_size: Size) -> LogFile {
   stamp = Stamp.of(handle)
-  LogFile { handle, stamp, buffer_size }
+  LogFile { handle, stamp, tail, buffer_size }
 }
 
 fn LogFile.draft(folder: io.Folder, buffer_size: Size) -> LogFile {
-  var draft = LogFile.of(folder.create_new(draft_name, replacing: log_name), buffer_size)
+  handle = folder.create_new(draft_name, replacing: log_name)
+  var draft = LogFile.of(handle, empty_tail, buffer_size)
   draft.write_at(0, signature)
   draft
 }
@@ -30,7 +30,7 @@ fn LogFile.add_version(edit self, take record: Record) -> Version {
 
 fn LogFile.add(edit self, entry: Entry) -> Place {
   framed = encode(entry)
-  place = Place { offset: @written_size + @unwritten.size, size: framed.size }
+  place = Place { offset: @tail.end + @unwritten.size, size: framed.size }
   @unwritten.extend(framed)
   if @unwritten.size >= @buffer_size { @flush() }
   place
@@ -39,12 +39,12 @@ fn LogFile.add(edit self, entry: Entry) -> Place {
 // `trailer` goes after the entries, where the next one will overwrite it.
 fn LogFile.flush(edit self, trailer: [u8] = []) {
   var pending = replace(edit @unwritten, [])
-  end: Size = @written_size + pending.size
-  @tail.checksum = crc.crc32c(@tail.checksum, pending)
+  at = @tail.end
+  @tail.extend(pending)
   pending.extend(trailer)
-  @write_at(@written_size, pending)
+  @write_at(at, pending)
   pending.clear()
-  (@written_size, @unwritten) = (end, pending)
+  @unwritten = pending
 }
 
 fn LogFile.seal(edit self, commit: CommitNumber) {
@@ -54,7 +54,7 @@ fn LogFile.seal(edit self, commit: CommitNumber) {
 
 // Makes what has been added durable, and moves the mark past it.
 fn LogFile.save(edit self) {
-  end: Size = @written_size + @unwritten.size
+  end: Size = @tail.end + @unwritten.size
   @flush(trailer: mark_for(end))
   @set_mark(end)
 }
@@ -86,13 +86,13 @@ fn LogFile.restore_copy_of_mark(edit self, end: Size) {
   @handle.sync()
 }
 
-// Makes a draft ready to take the log's place. Returns where its committed bytes end, and its tail.
-fn LogFile.finish(take self, last_commit: CommitNumber, pins: Pins) -> (Size, Tail) {
+// Makes a draft ready to take the log's place, and returns its tail.
+fn LogFile.finish(take self, last_commit: CommitNumber, pins: Pins) -> Tail {
   _ = @add(:seal(last_commit))
   for name, commit in pins { _ = @add(:pin(name, commit)) }
   @save()
   (take @handle).close()
-  (@written_size, @tail)
+  @tail
 }
 
 // A write would hide another program's from the stamp, so that's checked just before each one.
@@ -117,8 +117,8 @@ fn LogFile.check_stamp(self) {
 // this run left them. Otherwise a commit would be lost or ruin a backup that's been restored, and a
 // rewrite would replace that backup.
 fn LogFile.check_stamp_name_and_bytes(self, folder: io.Folder) {
-  (end, mark) = (@written_size, mark_for(@written_size))
-  is_in_place = checksum_between(@handle, @tail.start, end) == @tail.checksum
+  (end, mark) = (@tail.end, mark_for(@tail.end))
+  is_in_place = @tail.is_in(@handle)
     and @handle.read_exact(signature.size, mark_size) == mark
     and @handle.read_exact(end, mark_size) == mark
     and folder.stat(log_name) is some(named)
@@ -133,7 +133,7 @@ fn LogFile.check_stamp_name_and_bytes(self, folder: io.Folder) {
 // tail then shrinks to its usual size, so that the next check doesn't read all of that work again.
 fn LogFile.check_and_reset_tail(edit self, folder: io.Folder) {
   // It's read first, so that the check vouches for it.
-  next_tail = read_tail(@handle, @written_size)
+  next_tail = Tail.read(@handle, @tail.end)
   @check_stamp_name_and_bytes(folder)
   @tail = next_tail
 }

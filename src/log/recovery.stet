@@ -35,16 +35,18 @@ pub fn Log.open(take folder: io.Folder, buffer_size: Size) -> (Log, Index) {
   if not folder.exists(log_name) { create_log(folder, buffer_size) }
 
   folder.sync()  // The run that gave the log its name may have been killed before it synced that.
-  var file = LogFile.of(open_locked(folder), buffer_size)
-  end = committed_end(file.handle)
-  Contents { index, last_commit, horizon, pins } = replay(file.handle, end)
-  (file.written_size, file.tail) = (end, read_tail(file.handle, end))
+  handle = open_locked(folder)
+  stamp = Stamp.of(handle)  // It's taken first, so that an overwrite during the reading is noticed.
+  end = committed_end(handle)
+  Contents { index, last_commit, horizon, pins } = replay(handle, end)
+  tail = Tail.read(handle, end)
 
   // A vacuum copies only what's committed, so a later draft means that the log has been put back.
   if last_commit_of_draft(folder) is some(draft_commit) and draft_commit > last_commit {
     fail LogError.later_draft(draft_commit, last_commit)
   }
 
+  var file = LogFile { handle, stamp, tail, buffer_size }
   file.check_stamp()
   remove_draft(folder)
   if not ends_with_mark(file.handle, end) { file.restore_copy_of_mark(end) }

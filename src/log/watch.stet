@@ -11,16 +11,24 @@ fn Stamp.of(file: io.File) -> Stamp {
   Stamp { size: details.size, modified: details.modified, changed: details.changed }
 }
 
-// What the file should have from `start` up to `written_size`. That's all that the current step has
-// written, and the last `tail_size` bytes before it, which a copy over the file would lose too.
-data Tail { start: Size, checksum: u32 }
+// The last of the entries that the file should have. That's all that the current step has written,
+// and the `tail_size` bytes before it, which a copy over the file would lose too.
+data Tail { start: Size, end: Size, checksum: u32 }
 
 const tail_size = 4096
+const empty_tail = Tail { start: first_entry, end: first_entry, checksum: 0 }
 
-fn read_tail(file: io.File, end: Size) -> Tail {
+fn Tail.read(file: io.File, end: Size) -> Tail {
   start = max(end - tail_size, first_entry)
-  Tail { start, checksum: checksum_between(file, start, end) }
+  Tail { start, end, checksum: checksum_between(file, start, end) }
 }
+
+fn Tail.extend(edit self, entries: [u8]) {
+  @end += entries.size
+  @checksum = crc.crc32c(@checksum, entries)
+}
+
+fn Tail.is_in(self, file: io.File) -> Bool { checksum_between(file, @start, @end) == @checksum }
 
 fn checksum_between(file: io.File, start: Size, end: Size) -> u32 {
   var checksum: u32 = 0
