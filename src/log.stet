@@ -55,8 +55,8 @@ pub program_only type Log {
   // A vacuum may have removed versions that were seen before this commit, but none from here on.
   pub readonly horizon: CommitNumber,
   pub readonly pins: Pins,
-  // After a failed write, only recovery can tell what the file holds.
-  has_failed: Bool = false,
+  // An update is a commit, a pin, an unpinning or a rewrite. One that fails is never finished.
+  has_unfinished_update: Bool = false,
 }
   claim @horizon <= @last_commit
   claim every _, commit in @pins { commit <= @last_commit }
@@ -77,30 +77,24 @@ pub fn Log.read(self, name: Str, version: Version) -> Record {
   record
 }
 
-// Fails if anything else has touched the log. A step calls this once, before all of its reads. A
-// change that failed may have touched it too, so from then on only the reads are checked.
+// Fails if anything else has touched the log. A step calls this once, before all of its reads. An
+// update that failed may have touched it too, so from then on only the reads are checked.
 pub fn Log.check_stamp(self) {
-  if not @has_failed { @file.check_stamp() }
+  if not @has_unfinished_update { @file.check_stamp() }
 }
 
-// Once a change to the log has failed, every later one is refused before it writes.
+// Once an update has failed, every later one is refused before it writes.
 spec fn stops_at_failure(now: Log, was: Log, is_failure: Bool) -> Bool {
-  now.has_failed == is_failure
-    and (not was.has_failed or (is_failure and not io.File.write_at called))
+  now.has_unfinished_update == is_failure
+    and (not was.has_unfinished_update or (is_failure and not io.File.write_at called))
 }
 
-spec fn is_read_back() -> Bool {
-  after io.File.write_at(_, _, _) returned _ { LogFile.check_stamp_name_and_bytes returned _ }
-}
-
-spec fn was_added(name: Str, text: Text?, version: Version) -> Bool {
-  any LogFile.add(_, entry) returned place {
-    place == version.place
-      and entry is :version(record)
-      and record.name == name
-      and record.commit == version.commit
-      and record.text == text
-  }
+// An update may fail at any point, and then only recovery can tell what the file holds. So it's
+// marked as unfinished before it does anything, and the caller clears that once all has gone well.
+fn Log.begin_update(edit self) {
+  if @has_unfinished_update { fail LogError.needs_reopening }
+  @has_unfinished_update = true
+  @file.check_stamp_name_and_bytes(@folder)
 }
 
 // Saves the changes as the next commit, and returns each one's version once they're all durable.
@@ -108,50 +102,19 @@ spec fn was_added(name: Str, text: Text?, version: Version) -> Bool {
 pub fn Log.commit(edit self, changes: Map<Text, Text?>) -> Map<Text, Version> {
   claim @last_commit == old @last_commit + if succeeds { 1 } else { 0 }
   claim @horizon == old @horizon and identical(@pins, old @pins)
+  claim stops_at_failure(self, old self, fails)
+  claim if succeeds { has_added_each(changes, result) }
   claim if succeeds {
     every name, version in result { changes.has(name) and version.commit == @last_commit }
   }
 
-  // Each change gets a version, whose place is the one that its text was given.
-  claim if succeeds {
-    every name, text in changes {
-      result.get(name) is some(version)
-        and version.is_deletion == (text is none)
-        and was_added(name, text, version)
-    }
-  }
+  // However large the commit is, it's a single append, which ends with a seal.
+  claim never uses files except [Log.append]
+  claim before Log.append(_, last_entry) { last_entry is :seal(_) and not Log.append called }
+  claim if succeeds { Log.append returned _ }
 
-  // However large the commit is, the mark moves only once, and only after the seal was added.
-  claim LogFile.set_mark.calls.size <= 1
-  claim before LogFile.set_mark(_, _) {
-    last LogFile.add(_, entry) returned _ and entry is :seal(_)
-  }
-
-  // Every write is synced before it returns.
-  claim if succeeds { LogFile.set_mark returned _ }
-  claim if succeeds {
-    after io.File.write_at(_, _, _) returned _ { io.File.sync returned _ }
-  }
-
-  claim before io.File.write_at(_, _, _) { LogFile.check_stamp_name_and_bytes returned _ }
-  claim if succeeds { is_read_back() }
-  claim stops_at_failure(self, old self, fails)
-
-  if @has_failed { fail LogError.needs_reopening }
-  @has_failed = true
-  @file.check_stamp_name_and_bytes(@folder)
-
-  commit = @last_commit + 1
-  var versions = Map<Text, Version>()
-  for name, text in changes {
-    versions[name] = @file.add_version(Record { name, commit, text })
-  }
-
-  @file.seal(commit)
-  @file.check_and_reset_tail(@folder)
-
-  @last_commit = commit
-  @has_failed = false
+  versions = @append(:seal(@last_commit + 1), changes)
+  @last_commit += 1
   versions
 }
 
@@ -159,9 +122,9 @@ pub fn Log.commit(edit self, changes: Map<Text, Text?>) -> Map<Text, Version> {
 pub fn Log.pin(edit self, name: Str, commit: CommitNumber) {
   require not @pins.has(name) and commit <= @last_commit
 
-  claim if succeeds { Log.save_alone(_, :pin(name, commit)) returned _ }
+  claim if succeeds { Log.append(_, :pin(name, commit)) returned _ }
 
-  @save_alone(:pin(name, commit))
+  _ = @append(:pin(name, commit))
   @pins[name] = commit
 }
 
@@ -169,32 +132,49 @@ pub fn Log.pin(edit self, name: Str, commit: CommitNumber) {
 pub fn Log.unpin(edit self, name: Str) {
   require @pins.has(name)
 
-  claim if succeeds { Log.save_alone(_, :unpin(name)) returned _ }
+  claim if succeeds { Log.append(_, :unpin(name)) returned _ }
 
-  @save_alone(:unpin(name))
+  _ = @append(:unpin(name))
   @pins.swap_remove(name)
 }
 
-fn Log.save_alone(edit self, entry: Entry) {
-  // The mark moves once, after the entry was added, and every write is synced before it returns.
-  claim LogFile.set_mark.calls.size <= 1
-  claim before LogFile.set_mark(_, _) { last LogFile.add(_, added) returned _ and added == entry }
-  claim if succeeds { LogFile.set_mark returned _ }
+spec fn is_checked_after_writes() -> Bool {
+  after io.File.write_at(_, _, _) returned _ { LogFile.check_stamp_name_and_bytes returned _ }
+}
+
+// Durably adds a version of the next commit for each change, and then `last_entry`. Returns those
+// versions.
+fn Log.append(
+  edit self,
+  last_entry: Entry,
+  changes: Map<Text, Text?> = Map(),
+) -> Map<Text, Version> {
+  claim if succeeds { has_added_each(changes, result) }
   claim if succeeds {
-    after io.File.write_at(_, _, _) returned _ { io.File.sync returned _ }
+    every name, version in result { changes.has(name) and version.commit == @last_commit + 1 }
   }
 
+  // The mark moves once, after the last entry was added, and every write is synced before it
+  // returns.
+  claim LogFile.set_mark.calls.size <= 1
+  claim before LogFile.set_mark(_, _) {
+    last LogFile.add(_, added) returned _ and added == last_entry
+  }
+
+  claim if succeeds { LogFile.set_mark returned _ and are_writes_synced() }
+
+  // The log is checked before the first write, and after the last.
   claim before io.File.write_at(_, _, _) { LogFile.check_stamp_name_and_bytes returned _ }
-  claim if succeeds { is_read_back() }
+  claim if succeeds { is_checked_after_writes() }
   claim stops_at_failure(self, old self, fails)
 
-  if @has_failed { fail LogError.needs_reopening }
-  @has_failed = true
-  @file.check_stamp_name_and_bytes(@folder)
-  _ = @file.add(entry)
+  @begin_update()
+  versions = @file.add_versions(changes, @last_commit + 1)
+  _ = @file.add(last_entry)
   @file.save()
   @file.check_and_reset_tail(@folder)
-  @has_failed = false
+  @has_unfinished_update = false
+  versions
 }
 
 // Replaces the log with one that has only the pins and the versions in `kept`, and returns those
@@ -207,14 +187,10 @@ pub fn Log.rewrite(edit self, take kept: Index, horizon: CommitNumber) -> Index 
   claim @horizon == if succeeds { horizon } else { old @horizon }
 
   // Copying takes a while, so the log is checked after that.
-  claim before io.Folder.rename(_, _, _) {
-    after io.File.write_at(_, _, _) returned _ { LogFile.check_stamp_name_and_bytes returned _ }
-  }
+  claim before io.Folder.rename(_, _, _) { is_checked_after_writes() }
 
   // The copy is on the disk before it takes the log's name, and so is the name before this returns.
-  claim before io.Folder.rename(_, _, _, durable) {
-    durable and after io.File.write_at(_, _, _) returned _ { io.File.sync returned _ }
-  }
+  claim before io.Folder.rename(_, _, _, durable) { durable and are_writes_synced() }
 
   claim if succeeds { io.Folder.rename(_, draft_name, log_name) returned _ }
   claim if succeeds {
@@ -226,9 +202,7 @@ pub fn Log.rewrite(edit self, take kept: Index, horizon: CommitNumber) -> Index 
     every name: Text { are_alike(result.history(name), (old kept).history(name)) }
   }
 
-  if @has_failed { fail LogError.needs_reopening }
-  @has_failed = true
-  @file.check_stamp_name_and_bytes(@folder)
+  @begin_update()
 
   tail = @save_copy(edit kept, horizon) catch e {
     // The draft may be what filled the disk. If it can't be removed now, the next `open` does that.
@@ -241,6 +215,6 @@ pub fn Log.rewrite(edit self, take kept: Index, horizon: CommitNumber) -> Index 
 
   @file = file
   @horizon = horizon
-  @has_failed = false
+  @has_unfinished_update = false
   kept
 }

@@ -183,7 +183,8 @@ test "versions that are out of order are damage" {
     _ = log.file.add_version(Record { name: "okafor", commit, text: "quick" })
   }
 
-  log.file.seal(2)
+  _ = log.file.add(:seal(2))
+  log.file.save()
   _ = take log
   expect saved_records() fails LogError.damaged(_)
 }
@@ -191,7 +192,8 @@ test "versions that are out of order are damage" {
 test "a seal that's older than a version before it is damage" {
   var log = open_log()
   _ = log.file.add_version(Record { name: "okafor", commit: 2, text: "quick" })
-  log.file.seal(1)
+  _ = log.file.add(:seal(1))
+  log.file.save()
   _ = take log
   expect saved_records() fails LogError.damaged(_)
 }
@@ -317,7 +319,7 @@ test "pins survive a rewrite and a power cut, and take no number" {
 test "a pin that's repeated or past the last commit is damage, and so is a stray unpinning" {
   commit_twice_and_pin()
   var log = open_log()
-  log.save_alone(each(Entry.pin("deadline", 2), :pin("later", 3), :unpin("start")))
+  _ = log.append(each(Entry.pin("deadline", 2), :pin("later", 3), :unpin("start")))
   _ = take log
   expect open_log() fails LogError.damaged(_)
 }

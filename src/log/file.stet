@@ -24,6 +24,40 @@ fn LogFile.draft(folder: io.Folder, buffer_size: Size) -> LogFile {
   draft
 }
 
+spec fn was_added(name: Str, text: Text?, version: Version) -> Bool {
+  any LogFile.add(_, entry) returned place {
+    place == version.place
+      and entry is :version(record)
+      and record.name == name
+      and record.commit == version.commit
+      and record.text == text
+  }
+}
+
+// True if each change has a version, whose place is the one that its text was given.
+spec fn has_added_each(changes: Map<Text, Text?>, versions: Map<Text, Version>) -> Bool {
+  every name, text in changes {
+    versions.get(name) is some(version)
+      and version.is_deletion == (text is none)
+      and was_added(name, text, version)
+  }
+}
+
+fn LogFile.add_versions(
+  edit self,
+  changes: Map<Text, Text?>,
+  commit: CommitNumber,
+) -> Map<Text, Version> {
+  claim if succeeds { has_added_each(changes, result) }
+  claim if succeeds {
+    every name, version in result { changes.has(name) and version.commit == commit }
+  }
+
+  var versions = Map<Text, Version>()
+  for name, text in changes { versions[name] = @add_version(Record { name, commit, text }) }
+  versions
+}
+
 fn LogFile.add_version(edit self, take record: Record) -> Version {
   record.version_at(@add(:version(record)))
 }
@@ -47,11 +81,6 @@ fn LogFile.flush(edit self, trailer: [u8] = []) {
   @unwritten = pending
 }
 
-fn LogFile.seal(edit self, commit: CommitNumber) {
-  _ = @add(:seal(commit))
-  @save()
-}
-
 // Makes what has been added durable, and moves the mark past it.
 fn LogFile.save(edit self) {
   end: Size = @tail.end + @unwritten.size
@@ -59,13 +88,15 @@ fn LogFile.save(edit self) {
   @set_mark(end)
 }
 
+spec fn are_writes_synced() -> Bool {
+  after io.File.write_at(_, _, _) returned _ { io.File.sync returned _ }
+}
+
 // Makes the file durable, and then commits the bytes before `end`.
 fn LogFile.set_mark(edit self, end: Size) {
   claim before io.File.write_at(_, _, _) { io.File.sync returned _ }
   claim if succeeds { io.File.write_at returned _ }
-  claim if succeeds {
-    after io.File.write_at(_, _, _) returned _ { io.File.sync returned _ }
-  }
+  claim if succeeds { are_writes_synced() }
 
   @handle.sync()
   @write_at(signature.size, mark_for(end))
@@ -76,9 +107,7 @@ fn LogFile.set_mark(edit self, end: Size) {
 // caller to cut off. If the sync fails, the copy still reads back, and without that byte the next
 // recovery would trust it.
 fn LogFile.restore_copy_of_mark(edit self, end: Size) {
-  claim if succeeds {
-    after io.File.write_at(_, _, _) returned _ { io.File.sync returned _ }
-  }
+  claim if succeeds { are_writes_synced() }
 
   @resize(end)  // A new block whose sync has failed can stay lost until it's cut off.
   @resize(end + mark_size + 1)
