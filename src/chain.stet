@@ -122,6 +122,22 @@ pub spec fn is_spared(version: Version, versions: [Version], first_spared: Int) 
   seen(versions, max(version.commit, first_spared)) == version
 }
 
+// True if each of the `kept` versions is a deletion, the newest, or one that a spared commit or an
+// open snapshot sees.
+pub spec fn keeps_no_unseen_text(
+  kept: [Version],
+  versions: [Version],
+  open: [CommitNumber],
+  first_spared: Int,
+) -> Bool {
+  every version in kept {
+    version.is_deletion
+      or version == versions.last()
+      or is_spared(version, versions, first_spared)
+      or any snapshot in open { seen(versions, snapshot) == version }
+  }
+}
+
 // Returns what vacuum has to keep for the readers, for each commit from `first_spared` on, and for
 // any transaction that begins later. The writers are those of the readers that could lose a
 // conflict.
@@ -145,14 +161,7 @@ pub fn Chain.pruned(
   }
 
   claim every version in result.versions { @versions.has(version) }
-
-  // No old text stays unless a reader or a spared commit sees it.
-  claim every version in result.versions {
-    version.is_deletion
-      or version == @versions.last()
-      or is_spared(version, @versions, first_spared)
-      or any snapshot in readers.ascending { seen(@versions, snapshot) == version }
-  }
+  claim keeps_no_unseen_text(result.versions, @versions, readers.ascending, first_spared)
 
   // A deletion stays only to hide a text that stays, or to show a writer its conflict.
   claim every i in 0..result.versions.size {

@@ -1,6 +1,7 @@
 // Every report's chain of versions. It's kept in memory, and rebuilt from the log on opening.
 import ./chain {
-  Chain, CommitNumber, Place, Snapshots, Version, are_alike, is_open_or_future, is_spared, seen,
+  Chain, CommitNumber, Place, Snapshots, Version, are_alike, is_open_or_future,
+  keeps_no_unseen_text, seen,
 }
 
 pub type Index { pub readonly chains: Map<Text, Chain> = Map() }
@@ -80,22 +81,6 @@ pub fn Index.add_all(edit self, versions: Map<Text, Version>) {
   }
 
   for name, version in versions { _ = @add(name, version) }
-}
-
-// True if each of the `kept` versions is a deletion, the newest, or one that a spared commit or an
-// open snapshot sees.
-pub spec fn keeps_no_unseen_text(
-  kept: [Version],
-  versions: [Version],
-  open: [CommitNumber],
-  first_spared: Int,
-) -> Bool {
-  every version in kept {
-    version.is_deletion
-      or version == versions.last()
-      or is_spared(version, versions, first_spared)
-      or any snapshot in open { seen(versions, snapshot) == version }
-  }
 }
 
 // Returns the index as vacuum should leave it. A report with no versions left is forgotten.

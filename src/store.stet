@@ -66,7 +66,11 @@ pub program_only type Store {
       if @transactions.get(transaction) is some(work) {
         work.snapshot == earlier.snapshot
           and work.is_read_only == earlier.is_read_only
-          and every name: Text { is_undisturbed(@index, (old self).index, name, work) }
+          and every name: Text {
+            finds_same_version(@index, (old self).index, name, work.snapshot)
+              and (work.is_read_only
+                or keeps_any_conflict(@index, (old self).index, name, work.snapshot))
+          }
       }
     }
   }
@@ -81,7 +85,7 @@ pub program_only type Store {
     every commit: CommitNumber {
       if commit <= (old self).log.last_commit and is_in_reach(@log, commit) {
         is_in_reach((old self).log, commit)
-          and every name: Text { finds_the_same(@index, (old self).index, name, commit) }
+          and every name: Text { finds_same_version(@index, (old self).index, name, commit) }
       }
     }
   }
@@ -99,19 +103,16 @@ spec fn commit_of(log: Log, point: Point) -> CommitNumber? {
 }
 
 // A commit has at most one version of a report, so its number says which version a snapshot finds.
-spec fn finds_the_same(now: Index, was: Index, name: Str, snapshot: Int) -> Bool {
+spec fn finds_same_version(now: Index, was: Index, name: Str, snapshot: Int) -> Bool {
   seen(now.history(name), snapshot)?.commit == seen(was.history(name), snapshot)?.commit
-}
-
-spec fn is_undisturbed(now: Index, was: Index, name: Str, work: Transaction) -> Bool {
-  finds_the_same(now, was, name, work.snapshot)
-    and (work.is_read_only
-      or is_contested(now, name, work.snapshot)
-      or not is_contested(was, name, work.snapshot))
 }
 
 spec fn is_contested(index: Index, name: Str, snapshot: Int) -> Bool {
   any version in index.history(name) { version.commit > snapshot }
+}
+
+spec fn keeps_any_conflict(now: Index, was: Index, name: Str, snapshot: Int) -> Bool {
+  is_contested(now, name, snapshot) or not is_contested(was, name, snapshot)
 }
 
 // True if no other transaction began, ended, or had its snapshot or its changes touched.
@@ -174,6 +175,17 @@ pub fn Store.begin_at(edit self, transaction: Str, point: Point) -> CommitNumber
 
 spec fn is_unreadable() -> Bool { Log.check_stamp failed _ or Log.read failed _ }
 
+// True if the text is what the log gave for this version, or there's neither.
+spec fn was_fetched(name: Str, found: Version?, text: Text?) -> Bool {
+  if found is none {
+    text is none
+  } else {
+    any Log.read(_, report, version) returned record {
+      report == name and version == found and record.text == text
+    }
+  }
+}
+
 // Returns a report's text as the transaction sees it, or none if it sees no such report.
 pub fn Store.read(self, transaction: Str, name: Str) -> Text? {
   claim fails == (not @transactions.has(transaction) or is_unreadable())
@@ -181,12 +193,8 @@ pub fn Store.read(self, transaction: Str, name: Str) -> Text? {
   claim if succeeds and @transactions.get(transaction) is some(work) {
     if work.changes.get(name) is some(own_text) {
       result == own_text
-    } else if @index.find(name, work.snapshot) is some(visible) {
-      any Log.read(_, report, version) returned record {
-        report == name and version == visible and result == record.text
-      }
     } else {
-      result is none
+      was_fetched(name, @index.find(name, work.snapshot), result)
     }
   }
 
@@ -598,17 +606,6 @@ fn Store.change_since(self, transaction: Str, name: Str, commit: CommitNumber) -
   }
 }
 
-// True if the text is what the log gave for this version, or there's neither.
-spec fn was_fetched(name: Str, found: Version?, text: Text?) -> Bool {
-  if found is none {
-    text is none
-  } else {
-    any Log.read(_, report, version) returned record {
-      report == name and version == found and record.text == text
-    }
-  }
-}
-
 // Puts back each report that `compare` would name, or just `only` if it's among them. Returns the
 // point's commit, and the number of reports.
 pub fn Store.restore(edit self, transaction: Str, point: Point, only: Str?) -> (CommitNumber, Int) {
@@ -656,13 +653,12 @@ pub fn Store.restore(edit self, transaction: Str, point: Point, only: Str?) -> (
   (commit, names.size)
 }
 
-spec fn looks_the_same(now: Index, was: Index, name: Str, snapshot: Int) -> Bool {
-  finds_the_same(now, was, name, snapshot)
-    and is_contested(now, name, snapshot) == is_contested(was, name, snapshot)
-}
-
 // How many of the latest commits a vacuum spares.
 pub type SparedCount = Int where it >= 1
+
+spec fn is_equally_contested(now: Index, was: Index, name: Str, snapshot: Int) -> Bool {
+  is_contested(now, name, snapshot) == is_contested(was, name, snapshot)
+}
 
 // Removes the versions that no pin, none of the last `keep` commits and no open or future
 // transaction could see, and returns their number. If there are any, the commits before those go
@@ -688,15 +684,18 @@ pub fn Store.vacuum(edit self, keep: SparedCount = 1) -> Int {
   // conflicts.
   claim every _, work in @transactions {
     every name: Text {
-      finds_the_same(@index, old @index, name, work.snapshot)
-        and (work.is_read_only or looks_the_same(@index, old @index, name, work.snapshot))
+      finds_same_version(@index, old @index, name, work.snapshot)
+        and (work.is_read_only or is_equally_contested(@index, old @index, name, work.snapshot))
     }
   }
 
   // So does any that begins later.
   claim every name: Text {
     every snapshot: CommitNumber {
-      if snapshot >= @log.last_commit { looks_the_same(@index, old @index, name, snapshot) }
+      if snapshot >= @log.last_commit {
+        finds_same_version(@index, old @index, name, snapshot)
+          and is_equally_contested(@index, old @index, name, snapshot)
+      }
     }
   }
 
@@ -704,7 +703,7 @@ pub fn Store.vacuum(edit self, keep: SparedCount = 1) -> Int {
   claim every commit: CommitNumber {
     if @log.last_commit - keep < commit <= @log.last_commit {
       is_in_reach(@log, commit) == is_in_reach(old @log, commit)
-        and every name: Text { finds_the_same(@index, old @index, name, commit) }
+        and every name: Text { finds_same_version(@index, old @index, name, commit) }
     }
   }
 
