@@ -249,7 +249,7 @@ fn expect_point(edit store: Store, model: Model, point: Point) {
 
   for scout, _ in model.open {
     if model.compare(scout, point) is some(listed) {
-      expect store.compare(scout.name, point).1.map(found => "{found.name} {found.change.name}")
+      expect store.compare(scout.name, point).1.map(found => "{found.name} {found.kind.name}")
         == listed.map(((prospect, word)) => "{prospect.name} {word}")
     } else {
       expect store.compare(scout.name, point) fails Misuse(_)

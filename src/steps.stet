@@ -56,7 +56,7 @@ pub fn perform(edit store: Store, step: Step) -> Text {
     :compare(transaction, point) => {
       (commit, differences) = store.compare(transaction, point)
       if differences.is_empty() { return "{transaction} matches commit {commit}" }
-      listed = differences.map(difference => "{difference.name} {difference.change.name}")
+      listed = differences.map(difference => "{difference.name} {difference.kind.name}")
       "{transaction} differs from commit {commit}: {listed.join(", ")}"
     }
     :restore(transaction, point, only) => {

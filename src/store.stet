@@ -283,22 +283,6 @@ fn Store.change(edit self, transaction: Str, name: Str, take text: Text?) {
   writer.changes[name] = text
 }
 
-// Makes each of the changes in turn.
-fn Store.change_all(edit self, transaction: Str, take texts: Map<Text, Text?>) {
-  require @transactions.get(transaction) is some(writer) and not writer.is_read_only
-
-  claim others_are_kept(self, old self, transaction) and saves_nothing(self, old self)
-  claim @transactions.get(transaction) is some(work)
-    and (old @transactions).get(transaction) is some(earlier)
-    and every name: Text {
-      work.changes.get(name)
-        == if (old texts).has(name) { (old texts).get(name) } else { earlier.changes.get(name) }
-    }
-
-  edit changes = @transactions[transaction].changes
-  for name, text in take texts { changes[name] = text }
-}
-
 // Ends the transaction, and saves nothing.
 pub fn Store.abandon(edit self, transaction: Str) {
   claim succeeds == (old @transactions).has(transaction)
@@ -506,9 +490,9 @@ pub fn Store.unpin(edit self, name: Str) {
 pub fn Store.pins(self) -> read Pins { @log.pins }
 
 // What has become of a report since a point.
-pub type Change = added | changed | deleted
+pub type DifferenceKind = added | changed | deleted
 
-pub data Difference { name: Text, change: Change }
+pub data Difference { name: Text, kind: DifferenceKind }
 
 spec fn Store.can_compare(self, transaction: Str, point: Point) -> Bool {
   @transactions.get(transaction) is some(work)
@@ -516,11 +500,18 @@ spec fn Store.can_compare(self, transaction: Str, point: Point) -> Bool {
     and commit <= work.snapshot
 }
 
-// True if the change fits whether the report was there at the commit, and whether it's seen now.
-spec fn Store.is_possible(self, transaction: Str, name: Str, commit: Int, change: Change?) -> Bool {
+// True if this kind of difference, or none, fits whether the report was there at the commit, and
+// whether the transaction sees it. It says nothing about the texts.
+spec fn Store.fits_presence(
+  self,
+  transaction: Str,
+  name: Str,
+  commit: Int,
+  kind: DifferenceKind?,
+) -> Bool {
   was_there = seen(@index.history(name), commit) is not none
   is_there = @transactions.get(transaction) is some(work) and work.sees(name, @index)
-  match change {
+  match kind {
     some(:added) => is_there and not was_there
     some(:deleted) => was_there and not is_there
     some(:changed) => was_there and is_there
@@ -528,11 +519,17 @@ spec fn Store.is_possible(self, transaction: Str, name: Str, commit: Int, change
   }
 }
 
-// True if each difference is possible, and every report that was added or deleted is among them.
-spec fn Store.is_listed(self, transaction: Str, commit: Int, differences: [Difference]) -> Bool {
-  (every found in differences { @is_possible(transaction, found.name, commit, found.change) })
+// True if the differences call just the right reports added and deleted, and call a report changed
+// only if it's there on both sides.
+spec fn Store.has_exact_additions_and_deletions(
+  self,
+  transaction: Str,
+  commit: Int,
+  differences: [Difference],
+) -> Bool {
+  (every found in differences { @fits_presence(transaction, found.name, commit, found.kind) })
     and every name: Text {
-      @is_possible(transaction, name, commit, none)
+      @fits_presence(transaction, name, commit, none)
         or any found in differences { found.name == name }
     }
 }
@@ -540,7 +537,10 @@ spec fn Store.is_listed(self, transaction: Str, commit: Int, differences: [Diffe
 // Returns a point's commit, and how what the transaction sees differs from it, sorted by name.
 pub fn Store.compare(self, transaction: Str, point: Point) -> (CommitNumber, List<Difference>) {
   claim if succeeds { result.0 == commit_of(@log, point) }
-  claim if succeeds { @is_listed(transaction, result.0, result.1) }
+  claim if succeeds {
+    @has_exact_additions_and_deletions(transaction, result.0, result.1)
+  }
+
   claim fails == (not @can_compare(transaction, point) or is_unreadable())
   claim before Log.read(_, _, _) { Log.check_stamp returned _ }
 
@@ -561,27 +561,29 @@ fn Store.commit_within(self, transaction: Str, point: Point) -> CommitNumber {
 }
 
 fn Store.differences(self, transaction: Str, commit: CommitNumber) -> List<Difference> {
-  claim if succeeds { @is_listed(transaction, commit, result) }
+  claim if succeeds {
+    @has_exact_additions_and_deletions(transaction, commit, result)
+  }
 
   unsaved = @transactions[transaction].changes.keys().filter(name => not @index.chains.has(name))
   names = @index.chains.keys() + unsaved
   prove every name: Text {
-    names.has(name) or @is_possible(transaction, name, commit, none)
+    names.has(name) or @fits_presence(transaction, name, commit, none)
   }
 
   var differences = List<Difference>()
   for i, name in names {
     invariant every found in differences {
-      @is_possible(transaction, found.name, commit, found.change)
+      @fits_presence(transaction, found.name, commit, found.kind)
     }
 
     invariant every done in names[..i] {
-      @is_possible(transaction, done, commit, none)
+      @fits_presence(transaction, done, commit, none)
         or any found in differences { found.name == done }
     }
 
-    if @change_since(transaction, name, commit) is some(change) {
-      differences.push(Difference { name, change })
+    if @difference_since(transaction, name, commit) is some(kind) {
+      differences.push(Difference { name, kind })
     }
   }
 
@@ -590,8 +592,13 @@ fn Store.differences(self, transaction: Str, commit: CommitNumber) -> List<Diffe
 }
 
 // Returns none if the transaction sees the report just as it stood at the commit.
-fn Store.change_since(self, transaction: Str, name: Str, commit: CommitNumber) -> Change? {
-  claim if succeeds { @is_possible(transaction, name, commit, result) }
+fn Store.difference_since(
+  self,
+  transaction: Str,
+  name: Str,
+  commit: CommitNumber,
+) -> DifferenceKind? {
+  claim if succeeds { @fits_presence(transaction, name, commit, result) }
 
   work = @transactions[transaction]
   is_same_version =
@@ -634,7 +641,7 @@ pub fn Store.restore(edit self, transaction: Str, point: Point, only: Str?) -> (
   @log.check_stamp()
 
   names: List<Text> = match only {
-    some(name) => if @change_since(transaction, name, commit) is none { [] } else { [name] }
+    some(name) => if @difference_since(transaction, name, commit) is none { [] } else { [name] }
     none => @differences(transaction, commit).map(difference => copy difference.name)
   }
 
@@ -651,6 +658,22 @@ pub fn Store.restore(edit self, transaction: Str, point: Point, only: Str?) -> (
 
   @change_all(transaction, texts)
   (commit, names.size)
+}
+
+// Makes each of the changes in turn.
+fn Store.change_all(edit self, transaction: Str, take texts: Map<Text, Text?>) {
+  require @transactions.get(transaction) is some(writer) and not writer.is_read_only
+
+  claim others_are_kept(self, old self, transaction) and saves_nothing(self, old self)
+  claim @transactions.get(transaction) is some(work)
+    and (old @transactions).get(transaction) is some(earlier)
+    and every name: Text {
+      work.changes.get(name)
+        == if (old texts).has(name) { (old texts).get(name) } else { earlier.changes.get(name) }
+    }
+
+  edit changes = @transactions[transaction].changes
+  for name, text in take texts { changes[name] = text }
 }
 
 // How many of the latest commits a vacuum spares.
