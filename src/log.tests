@@ -21,6 +21,8 @@ fn saved_records() -> List<Record> {
 
 fn one_change(name: Str, text: Text?) -> Map<Text, Text?> { Map.of_pairs([(copy name, text)]) }
 
+pub fn has_torn_mark(log: [u8]) -> Bool { frame.unwrap(log[signature.size..first_entry]) is none }
+
 // Returns where the first of the two commits ends.
 fn commit_twice() -> Size {
   var log = open_log()
