@@ -338,79 +338,85 @@ fn expect_agreement(actions: [Action]) {
 
 test "the engine agrees with the model" (actions: List<Action>) { expect_agreement(actions) }
 
-// Generated lists are short, and seldom let a chain grow under an old reader.
-test "the engine agrees with the model over a long run with a slow reader" (seed: Int) {
+// Generated lists are short, and seldom let a chain grow under an old reader. So this draws a long
+// one, with the mix of actions that `draw` gives.
+fn long_run(
+  seed: Int,
+  length: Int,
+  draw: fn(edit random.Rng, Scout, Prospect) -> Action,
+) -> List<Action> {
   var rng = random.new(seed), actions = List<Action>()
-  for _ in 0..150 {
+  for _ in 0..length {
     // cy seldom acts, and so holds an old snapshot.
     scout = if rng.below(12) == 0 { Scout.cy } else { Scout.all[rng.below(2)] }
     prospect = Prospect.all[rng.below(2)]
-    actions.push(match rng.below(100) {
-      0..=29 => :write(scout, prospect)
-      30..=44 => :delete(scout, prospect)
-      45..=79 => :commit(scout)
-      80..=83 => :abandon(scout)
-      84..=87 => :begin(scout)
-      88..=98 => :vacuum
-      else => :cut_power
-    })
+    actions.push(draw(edit rng, scout, prospect))
   }
 
-  expect_agreement(actions)
+  actions
+}
+
+// Only open transactions hold versions back.
+fn draw_without_the_past(edit rng: random.Rng, scout: Scout, prospect: Prospect) -> Action {
+  match rng.below(100) {
+    0..=29 => :write(scout, prospect)
+    30..=44 => :delete(scout, prospect)
+    45..=79 => :commit(scout)
+    80..=83 => :abandon(scout)
+    84..=87 => :begin(scout)
+    88..=98 => :vacuum
+    else => :cut_power
+  }
+}
+
+test "the engine agrees with the model over a long run with a slow reader" (seed: Int) {
+  expect_agreement(long_run(seed, 150, draw_without_the_past))
+}
+
+// cy mostly reads the past, and stays there for a while.
+fn draw_with_pins(edit rng: random.Rng, scout: Scout, prospect: Prospect) -> Action {
+  pin = Pin.all[rng.below(2)]
+  target: Target = if rng.below(3) == 0 { :pin(Pin.all[rng.below(2)]) } else { :back(rng.below(7)) }
+  match rng.below(100) {
+    0..=14 => :write(scout, prospect)
+    15..=20 => :write_usual_text(scout, prospect)
+    21..=32 => :delete(scout, prospect)
+    33..=62 => :commit(scout)
+    63..=68 => :restore(scout, target, none)
+    69..=72 => :restore(scout, target, prospect)
+    73..=78 => :begin_at(:cy, target)
+    79..=81 => :pin(pin, none)
+    82..=85 => :pin(pin, target)
+    86..=89 => :unpin(pin)
+    90..=97 => :vacuum
+    else => :cut_power
+  }
 }
 
 test "the engine agrees with the model over a long run with pins and restores" (seed: Int) {
-  var rng = random.new(seed), actions = List<Action>()
-  for _ in 0..150 {
-    // cy mostly reads the past, and stays there for a while.
-    scout = if rng.below(12) == 0 { Scout.cy } else { Scout.all[rng.below(2)] }
-    (prospect, pin) = (Prospect.all[rng.below(2)], Pin.all[rng.below(2)])
-    target: Target = if rng.below(3) == 0 {
-      :pin(Pin.all[rng.below(2)])
-    } else {
-      :back(rng.below(7))
-    }
+  expect_agreement(long_run(seed, 150, draw_with_pins))
+}
 
-    actions.push(match rng.below(100) {
-      0..=14 => :write(scout, prospect)
-      15..=20 => :write_usual_text(scout, prospect)
-      21..=32 => :delete(scout, prospect)
-      33..=62 => :commit(scout)
-      63..=68 => :restore(scout, target, none)
-      69..=72 => :restore(scout, target, prospect)
-      73..=78 => :begin_at(:cy, target)
-      79..=81 => :pin(pin, none)
-      82..=85 => :pin(pin, target)
-      86..=89 => :unpin(pin)
-      90..=97 => :vacuum
-      else => :cut_power
-    })
+// Most vacuums spare some commits.
+fn draw_with_sparing(edit rng: random.Rng, scout: Scout, prospect: Prospect) -> Action {
+  pin = Pin.all[rng.below(2)]
+  target = Target.back(rng.below(7))
+  match rng.below(100) {
+    0..=24 => :write(scout, prospect)
+    25..=36 => :delete(scout, prospect)
+    37..=71 => :commit(scout)
+    72..=75 => :restore(scout, target, none)
+    76..=78 => :begin_at(:cy, target)
+    79..=81 => :pin(pin, target)
+    82..=85 => :unpin(pin)
+    86..=95 => :vacuum_keep(1 + rng.below(8))
+    96..=97 => :vacuum
+    else => :cut_power
   }
-
-  expect_agreement(actions)
 }
 
 test "the engine agrees with the model over a long run with vacuums that spare commits" (
   seed: Int,
 ) {
-  var rng = random.new(seed), actions = List<Action>()
-  for _ in 0..120 {
-    scout = if rng.below(12) == 0 { Scout.cy } else { Scout.all[rng.below(2)] }
-    (prospect, pin) = (Prospect.all[rng.below(2)], Pin.all[rng.below(2)])
-    target = Target.back(rng.below(7))
-    actions.push(match rng.below(100) {
-      0..=24 => :write(scout, prospect)
-      25..=36 => :delete(scout, prospect)
-      37..=71 => :commit(scout)
-      72..=75 => :restore(scout, target, none)
-      76..=78 => :begin_at(:cy, target)
-      79..=81 => :pin(pin, target)
-      82..=85 => :unpin(pin)
-      86..=95 => :vacuum_keep(1 + rng.below(8))
-      96..=97 => :vacuum
-      else => :cut_power
-    })
-  }
-
-  expect_agreement(actions)
+  expect_agreement(long_run(seed, 120, draw_with_sparing))
 }
