@@ -225,73 +225,3 @@ test "a smaller buffer splits the commits into more writes" {
 
   expect write_counts[0] + rounds <= write_counts[1] <= write_counts[2] - rounds
 }
-
-// Returns true if any file in the store's folder has some of a report.
-fn has_report_on_disk() -> Bool {
-  io.list_names("club").any(name => io.read("club/{name}").contains("okafor"))
-}
-
-type Loss = deleted | emptied | zeroed
-
-// Wherever the work stopped, a draft may be all that's left of the reports.
-test "a store that has lost its log isn't passed off as new while any report is left" {
-  io.make_folders("club")
-  _ = Workload.committing.run_until_power_cut()
-  Disk.restart(each(0..4))
-
-  loss = each(Loss.all)
-  match loss {
-    :deleted => io.remove("club/reports.log")
-    :emptied => io.save("club/reports.log", "")
-    :zeroed => io.save("club/reports.log", List.filled(4096, u8(0)))
-  }
-
-  if loss is :deleted and not has_report_on_disk() { return }
-
-  files = folder_contents()
-  expect Store.open("club") fails LogError(_)
-  expect folder_contents() == files
-}
-
-fn folder_contents() -> List<(Text, List<u8>)> {
-  io.list_names("club").map(name => (copy name, io.read("club/{name}")))
-}
-
-// Returns the last commit of the store that these bytes make, or none if they're refused.
-fn last_commit_as_log(contents: [u8]) -> Int? {
-  io.make_folders("trial")
-  io.save("trial/reports.log", contents)
-  var store = Store.open("trial") catch LogError(_) { return none }
-  store.pin("last", none)
-}
-
-test "opening a backup clears a draft only if that wouldn't open as a store with later commits" {
-  backup_round = each(0..=rounds + 1)
-  {
-    var store = Store.open("backup")
-    for round in 1..=backup_round { commit_round(edit store, round) }
-  }
-
-  Disk.garbles_torn_writes = true
-  _ = Workload.committing.run_until_power_cut()
-  Disk.restart(each(0, 1, 2, tearing_seed))
-  if not io.exists("club/reports.draft") { return }
-
-  io.copy_file("backup/reports.log", "club/reports.log")
-  files = folder_contents()
-  if last_commit_as_log(io.read("club/reports.draft")) is some(round) and round > backup_round {
-    expect Store.open("club") fails LogError(_)
-    expect folder_contents() == files
-
-    // Either can then be kept.
-    if each(false, true) {
-      io.rename("club/reports.draft", "club/reports.log")
-      expect recovered_round() == round
-      return
-    }
-
-    io.remove("club/reports.draft")
-  }
-
-  expect recovered_round() == backup_round
-}

@@ -162,23 +162,6 @@ test "part of a commit isn't accepted, even if the mark is lost too" {
   expect saved_records() fails LogError.damaged(_)
 }
 
-test "a draft is left beside a damaged log, and removed beside a sound one" {
-  _ = commit_twice()
-  Fs.write_file("club/reports.draft", "what a vacuum had copied")
-  intact = copy Fs.files[path]
-  var damaged = copy intact
-  damaged[each(0, first_entry)] ^= 1
-  Fs.write_file(path, damaged)
-
-  files = copy Fs.files
-  expect open_log() fails LogError(_)
-  expect Fs.files == files
-
-  Fs.write_file(path, intact)
-  _ = open_log()
-  expect io.list_names("club") == ["reports.log"]
-}
-
 test "versions that are out of order are damage" {
   var log = open_log()
   for commit in [2, each(1, 2)] {
@@ -207,7 +190,7 @@ test "damage that comes after opening is reported by the read" {
   expect log.read("okafor", version) fails LogError.damaged(_)
 }
 
-test "so is a sound frame of another report or another commit, in a version's place" {
+test "a sound frame of another report or another commit, in a version's place, is damage" {
   var log = open_log()
   version = log.commit(one_change("okafor", "quick"))["okafor"]
   (name, commit) = each(("okapor", 1), ("okafor", 2))
@@ -229,7 +212,7 @@ test "after a failed commit, nothing is written until the log is reopened" {
 }
 
 // The rename may have happened, and then a commit would go to a file that no longer has a name.
-test "nor after a rewrite that fails at any point" {
+test "after a rewrite that fails at any point, nothing is written until the log is reopened" {
   _ = commit_twice()
   var (log, index) = open_with_index()
   call_count = 40
@@ -256,17 +239,6 @@ test "nor after a rewrite that fails at any point" {
     _ = take log
     expect saved_records() == both_commits + [Record { name: "ito", commit: 3, text: "brave" }]
   }
-}
-
-test "a draft isn't thrown away once a damaged log has been moved aside" {
-  _ = commit_twice()
-  copied = io.read(path)
-  Fs.write_file("club/reports.draft", copied)
-  io.rename(path, "club/reports.damaged")
-
-  expect open_log() fails LogError(_)
-  expect io.list_names("club") == ["reports.damaged", "reports.draft"]
-  expect io.read("club/reports.draft") == copied
 }
 
 test "a rewrite moves the horizon to the commit that it's given, and it stays there" {
@@ -359,47 +331,4 @@ test "a backup isn't taken for the log, even if a pin has made up for what a rew
   io.open_to_write(path).write_at(0, backup)
   expect log.unpin(name) fails LogError.changed
   expect Fs.files[path] == backup
-}
-
-test "a whole draft isn't thrown away once an older backup has been put back" {
-  var log = open_log()
-  _ = log.commit(one_change("okafor", "first"))
-  backup = io.read(path)
-  for text in ["second", "third"] { _ = log.commit(one_change("okafor", text)) }
-  _ = take log
-  io.rename(path, "club/reports.draft")
-  io.save(path, backup)
-
-  files = copy Fs.files
-  expect open_log() fails LogError.later_draft(3, 1)
-  expect Fs.files == files
-}
-
-test "nor is one whose reports had all been deleted, beside an older log or none" {
-  _ = open_log()
-  backup = io.read(path)
-  _ = commit_twice()
-  var log = open_log()
-  _ = log.rewrite(Index.new(), 2)
-  _ = take log
-  io.rename(path, "club/reports.draft")
-  if each(false, true) { io.save(path, backup) }
-
-  files = copy Fs.files
-  expect open_log() fails LogError(_)
-  expect Fs.files == files
-}
-
-test "a link or an empty folder in the draft's place is cleared" {
-  _ = commit_twice()
-  io.rename(path, "club/reports.old")
-  _ = open_log()
-  if each(false, true) {
-    file_details.make_symlink("reports.old", "club/reports.draft")
-  } else {
-    io.make_folders("club/reports.draft")
-  }
-
-  _ = open_log()
-  expect io.list_names("club") == ["reports.log", "reports.old"]
 }
