@@ -130,18 +130,6 @@ test "a transaction begins once and ends once" {
   expect store.open_transactions() == ["bo"]
 }
 
-test "a store can't be open twice" {
-  _store = Store.open("club")
-  expect Store.open("club") fails InUse {}
-}
-
-test "nor through a copy of its folder that was made with hard links" {
-  _store = Store.open("club")
-  io.make_folders("copy")
-  file_details.make_hard_link("club/reports.log", "copy/reports.log")
-  expect Store.open("copy") fails InUse {}
-}
-
 fn log_size() -> Int { Fs.files["club/reports.log"].size }
 
 test "an old reader keeps its view through many vacuums, and the file doesn't grow" {
@@ -253,35 +241,6 @@ test "whatever the permissions, a vacuum changes nobody's access, and fails only
 
   now = file_details.metadata("club/reports.log", follow: false) else panic("there's a log")
   expect now.mode == mode and (now.group == group or for_group == for_others)
-}
-
-test "vacuum leaves alone a store that has taken its folder's name" {
-  var store = Store.open("club")
-  store.save("okafor", "quick")
-  store.save("okafor", "slow")
-
-  io.rename("club", "last-season")
-  var successor = Store.open("club")
-  successor.save("silva", "tall")
-  _ = take successor
-
-  expect store.vacuum() == 1
-  var reopened = Store.open("club")
-  reopened.begin("cy")
-  expect reopened.list("cy") == ["silva"]
-}
-
-test "a log that's a symbolic link is refused, and nothing is changed" {
-  var store = Store.open("club")
-  store.save("okafor", "quick")
-  _ = take store
-
-  io.rename("club/reports.log", "club/real.log")
-  file_details.make_symlink(each("real.log", "gone.log"), "club/reports.log")
-
-  files = copy Fs.files
-  expect Store.open("club") fails io.Error { reason: :link, .. }
-  expect Fs.files == files
 }
 
 test "a commit isn't acknowledged once a backup has taken the log's place" {

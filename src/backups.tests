@@ -1,88 +1,13 @@
-// Changes a store's files behind its back, as a user or another program might while a run is open.
+// Puts a backup or another log in the log's place, or otherwise tampers with it, while a run is
+// open.
 import file_details
 import io
 import system { FakeDisk, OpenFile }
-import tasks
-import ./log { InUse, LogError, default_buffer_size }
+import ./actions { Action, Reports, commit, let_disk_clock_tick, log_path, perform }
+import ./log { LogError, default_buffer_size }
 import ./store { Store }
 
 with Fs, Disk, FileInfo, FileControl = FakeDisk.new()
-
-type Prospect = okafor | silva
-type Action = revise(Prospect) | delete(Prospect) | vacuum | pin_or_unpin(Prospect)
-
-// What a user has been told is committed.
-type Reports = Map<Text, Text>
-
-fn commit(edit store: Store, edit told: Reports, name: Str, text: Text?) {
-  store.begin("ann")
-  match text {
-    some(written) => store.write("ann", name, written)
-    none => store.delete("ann", name)
-  }
-
-  outcome = store.commit("ann")
-  expect outcome == :committed
-  if text is some(written) { told[name] = written } else { _ = told.swap_remove(name) }
-}
-
-fn perform(edit store: Store, edit told: Reports, actions: [Action]) {
-  for number, action in actions {
-    match action {
-      :revise(prospect) => commit(edit store, edit told, prospect.name, "text {number}")
-      :delete(prospect) => commit(edit store, edit told, prospect.name, none)
-      :vacuum => _ = store.vacuum()
-      :pin_or_unpin(prospect) => if store.pins().has(prospect.name) {
-        store.unpin(prospect.name)
-      } else {
-        _ = store.pin(prospect.name, none)
-      }
-    }
-  }
-}
-
-fn reports_in(folder: Path) -> Reports {
-  var store = Store.open(folder)
-  store.begin("cy")
-  Map.of(store.list("cy"), name => (copy name, store.read("cy", name) else panic("it's listed")))
-}
-
-// Makes another store, and returns its reports.
-fn make_store(folder: Path) -> Reports {
-  var store = Store.open(folder), told = Reports()
-  commit(edit store, edit told, "ito", "brave")
-  told
-}
-
-type Move = renamed | renamed_and_name_reused | link_pointed_elsewhere
-
-test "a run keeps to the store that it opened, wherever its path leads later" (
-  move: Move,
-  earlier: List<Action>,
-  later: List<Action>,
-) {
-  others = make_store("other")
-  if move is :link_pointed_elsewhere {
-    io.make_folders("ours")
-    file_details.make_symlink("ours", "club")
-  }
-
-  var store = Store.open("club"), told = Reports()
-  perform(edit store, edit told, earlier)
-
-  if move is :link_pointed_elsewhere {
-    io.remove("club")
-    file_details.make_symlink("other", "club")
-  } else {
-    io.rename("club", "ours")
-    if move is :renamed_and_name_reused { io.rename("other", "club") }
-  }
-
-  perform(edit store, edit told, later)
-  _ = take store
-  expect reports_in("ours") == told
-  expect reports_in(if move is :renamed { "other" } else { "club" }) == others
-}
 
 type Tampering =
   | removed
@@ -92,8 +17,6 @@ type Tampering =
   | overwritten_by_backup
   | cut_short(bytes_lost: u8)
   | added_to
-
-const log_path = "club/reports.log"
 
 fn tamper(tampering: Tampering, backup: [u8]) {
   contents = io.read(log_path)
@@ -142,44 +65,6 @@ test "once its log has been tampered with, a run acknowledges nothing and change
 test "that holds for a backup of just the log's size" {
   revise_and_vacuum: List<Action> = [:revise(:okafor), :vacuum]
   expect_stop(revise_and_vacuum, revise_and_vacuum, :overwritten_by_backup, :delete(:okafor))
-}
-
-// The fake disk's clock moves every 10 ms.
-fn let_disk_clock_tick() { _ = tasks.sleep(20ms) }
-
-type Route = same_path | link_to_folder | moved_folder | hard_link_to_log
-
-test "a second run is kept out, however it reaches the log and whatever the first has done" (
-  route: Route,
-  earlier: List<Action>,
-) {
-  var store = Store.open("club"), told = Reports()
-  perform(edit store, edit told, earlier)
-  let_disk_clock_tick()
-  match route {
-    :same_path => {}
-    :link_to_folder => file_details.make_symlink("club", "second")
-    :moved_folder => io.rename("club", "second")
-    :hard_link_to_log => {
-      io.make_folders("second")
-      file_details.make_hard_link(log_path, "second/reports.log")
-    }
-  }
-
-  second: Path = if route is :same_path { "club" } else { "second" }
-  contents = io.read("{second}/reports.log")
-  expect Store.open(second) fails InUse {}
-  expect io.list_names(second) == ["reports.log"] and io.read("{second}/reports.log") == contents
-
-  if route is :hard_link_to_log {
-    // Making the link has touched the log.
-    expect commit(edit store, edit told, "ito", "brave") fails LogError.changed
-  } else {
-    commit(edit store, edit told, "ito", "brave")
-  }
-
-  _ = take store
-  expect reports_in(second) == told
 }
 
 // Plays `cp` as the run writes and syncs. It empties the log before one of those calls, and fills
