@@ -3,11 +3,41 @@
 import file_details
 import io
 import system { FakeDisk, OpenFile }
-import ./actions { Action, Reports, commit, let_disk_clock_tick, log_path, perform }
-import ./log { LogError, default_buffer_size }
+import ./actions { Action, Reports, commit, let_disk_clock_tick, log_path, perform, save }
+import ./index { Index }
+import ./log { LogError, commit_twice, default_buffer_size, open_log, size_of_pin }
 import ./store { Store }
 
 with Fs, Disk, FileInfo, FileControl = FakeDisk.new()
+
+test "a commit isn't acknowledged once a backup has taken the log's place" {
+  var store = Store.open("club")
+  save(edit store, "okafor", "quick")
+  backup = io.read("club/reports.log")
+  save(edit store, "okafor", "slow")
+
+  is_moved_aside = each(false, true)
+  if is_moved_aside { io.rename("club/reports.log", "club/reports.old") }
+  file = io.open_to_write("club/reports.log")
+  file.resize(0)
+  file.add(backup)
+
+  store.begin("ann")
+  store.write("ann", "silva", "tall")
+  expect store.commit("ann") fails LogError(_)
+  expect io.read("club/reports.log") == backup
+}
+
+test "vacuum doesn't undo the restoring of a backup" {
+  var store = Store.open("club")
+  save(edit store, "okafor", "quick")
+  backup = io.read("club/reports.log")
+  save(edit store, "okafor", none)
+
+  io.save("club/reports.log", backup)
+  expect store.vacuum() fails LogError(_)
+  expect io.read("club/reports.log") == backup
+}
 
 type Tampering =
   | removed
@@ -62,9 +92,26 @@ test "once its log has been tampered with, a run acknowledges nothing and change
   expect_stop(earlier, later, tampering, next)
 }
 
-test "that holds for a backup of just the log's size" {
+test "a run stops even if the backup that overwrites its log is of just the same size" {
   revise_and_vacuum: List<Action> = [:revise(:okafor), :vacuum]
   expect_stop(revise_and_vacuum, revise_and_vacuum, :overwritten_by_backup, :delete(:okafor))
+}
+
+test "a backup isn't taken for the log, even if a pin has made up for what a rewrite removed" {
+  _ = commit_twice()
+  backup = io.read(log_path)
+  var log = open_log()
+  _ = log.rewrite(Index.new(), each(1, 2))
+  name = List.filled_by(backup.size, size => "x".repeat(size)).first_where(longer => {
+    Fs.files[log_path].size + size_of_pin(longer, 2) == backup.size
+  }) else panic("some name is just long enough")
+
+  log.pin(name, 2)
+  expect Fs.files[log_path].size == backup.size
+
+  io.open_to_write(log_path).write_at(0, backup)
+  expect log.unpin(name) fails LogError.changed
+  expect Fs.files[log_path] == backup
 }
 
 // Plays `cp` as the run writes and syncs. It empties the log before one of those calls, and fills
@@ -209,14 +256,17 @@ test "once a lookalike has been copied over the log, no step uses it or changes 
   expect Fs.files == files
 }
 
-test "nor if it's copied in while a commit waits for the disk, and has that very commit" {
+// The calls that a small commit makes, in order.
+type CommitCall = write_entries | sync_entries | write_mark | sync_mark
+
+test "a lookalike that's copied in while a commit syncs is noticed, even if it has that commit" {
   revise: List<Action> = [:revise(:silva)]
   _ = make_lookalike("other", "Grade 2", [], has_long_ending: true)
   _ = make_lookalike("club", "Grade 9", [], has_long_ending: true)
   var other = Store.open("other"), store = Store.open("club"), told = Reports()
   perform(edit other, edit told, revise)
 
-  (contents, sync) = (io.read("other/reports.log"), each(1, 3))
+  (contents, sync) = (io.read("other/reports.log"), Int(each(CommitCall.sync_entries, :sync_mark)))
   var copier = Copier { contents, empties_at: sync, fills_at: sync, moves_times: true }
   with Disk = edit copier {
     expect perform(edit store, edit told, revise) fails LogError.changed
@@ -225,7 +275,7 @@ test "nor if it's copied in while a commit waits for the disk, and has that very
   expect io.read(log_path) == contents
 }
 
-test "its text is never shown, even if it's copied in during opening, and no time tells of that" {
+test "a lookalike's text is never shown, even if it's copied in during opening and moves no times" {
   has_long_ending = each(false, true)
   contents = make_lookalike("other", "Grade 2", [], has_long_ending)
   _ = make_lookalike("club", "Grade 9", [], has_long_ending)

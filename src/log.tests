@@ -9,7 +9,7 @@ fn open_with_index() -> (Log, Index) {
   Log.open(io.Folder.open_or_create("club"), default_buffer_size)
 }
 
-fn open_log() -> Log { open_with_index().0 }
+pub fn open_log() -> Log { open_with_index().0 }
 
 // Reopens the log, and returns all that's in it.
 fn saved_records() -> List<Record> {
@@ -23,8 +23,10 @@ fn one_change(name: Str, text: Text?) -> Map<Text, Text?> { Map.of_pairs([(copy 
 
 pub fn has_torn_mark(log: [u8]) -> Bool { frame.unwrap(log[signature.size..first_entry]) is none }
 
+pub fn size_of_pin(name: Str, commit: CommitNumber) -> Size { encode(:pin(name, commit)).size }
+
 // Returns where the first of the two commits ends.
-fn commit_twice() -> Size {
+pub fn commit_twice() -> Size {
   var log = open_log()
   _ = log.commit(one_change("okafor", "quick"))
   first_end = log.file.tail.end
@@ -314,21 +316,4 @@ test "after a failed pin or unpinning, nothing is written until the log is reope
   expect log.commit(one_change("ito", "brave")) fails LogError.needs_reopening
   _ = take log
   expect open_log().pins == both_pins
-}
-
-test "a backup isn't taken for the log, even if a pin has made up for what a rewrite removed" {
-  _ = commit_twice()
-  backup = io.read(path)
-  var log = open_log()
-  _ = log.rewrite(Index.new(), each(1, 2))
-  name = List.filled_by(backup.size, size => "x".repeat(size)).first_where(longer => {
-    Fs.files[path].size + encode(:pin(longer, 2)).size == backup.size
-  }) else panic("some name is just long enough")
-
-  log.pin(name, 2)
-  expect Fs.files[path].size == backup.size
-
-  io.open_to_write(path).write_at(0, backup)
-  expect log.unpin(name) fails LogError.changed
-  expect Fs.files[path] == backup
 }

@@ -243,35 +243,6 @@ test "whatever the permissions, a vacuum changes nobody's access, and fails only
   expect now.mode == mode and (now.group == group or for_group == for_others)
 }
 
-test "a commit isn't acknowledged once a backup has taken the log's place" {
-  var store = Store.open("club")
-  store.save("okafor", "quick")
-  backup = io.read("club/reports.log")
-  store.save("okafor", "slow")
-
-  is_moved_aside = each(false, true)
-  if is_moved_aside { io.rename("club/reports.log", "club/reports.old") }
-  file = io.open_to_write("club/reports.log")
-  file.resize(0)
-  file.add(backup)
-
-  store.begin("ann")
-  store.write("ann", "silva", "tall")
-  expect store.commit("ann") fails LogError(_)
-  expect io.read("club/reports.log") == backup
-}
-
-test "vacuum doesn't undo the restoring of a backup" {
-  var store = Store.open("club")
-  store.save("okafor", "quick")
-  backup = io.read("club/reports.log")
-  store.save("okafor", none)
-
-  io.save("club/reports.log", backup)
-  expect store.vacuum() fails LogError(_)
-  expect io.read("club/reports.log") == backup
-}
-
 test "vacuum keeps what a pin sees, until it's unpinned" {
   var store = Store.open("club")
   store.save("okafor", "quick")
