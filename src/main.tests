@@ -10,25 +10,26 @@ fn lines(texts: [Text]) -> Text { texts.map(text => "{text}\n").join("") }
 
 fn run_script(script: [Text]) -> CommandResult { run_command("club", input: lines(script)) }
 
-// Runs a script, given as each step and the answer that it should get.
-fn expect_answers(dialogue: [(Text, Text)]) {
-  expect run_script(dialogue.map(pair => pair.0))
-    == CommandResult { stdout: lines(dialogue.map(pair => pair.1)) }
+// Runs a script, given as each step and the answer that it should get. The transactions that it
+// leaves open are abandoned when it ends.
+fn expect_answers(dialogue: [(Text, Text)], left_open: [Text] = []) {
+  answers = dialogue.map(pair => pair.1) + left_open.map(name => "{name} abandoned")
+  expect run_script(dialogue.map(pair => pair.0)) == CommandResult { stdout: lines(answers) }
 }
 
-// The same, for a script that goes on with the `rest` and stops at the first of them.
+// The result of a run that gives these answers, and then stops at a mistake.
+fn mistake_at(line_number: Int, message: Str, answers: Str = "") -> CommandResult {
+  CommandResult { exit_code: 1, stdout: answers, stderr: "scout: line {line_number}: {message}\n" }
+}
+
+// Runs a dialogue whose script goes on with the `rest`, and has to stop at the first of them.
 fn expect_answers_until(rest: [Text], message: Str, dialogue: [(Text, Text)]) {
-  expect run_script(dialogue.map(pair => pair.0) + rest) == CommandResult {
-    exit_code: 1,
-    stdout: lines(dialogue.map(pair => pair.1)),
-    stderr: "scout: line {dialogue.size + 1}: {message}\n",
-  }
+  expect run_script(dialogue.map(pair => pair.0) + rest)
+    == mistake_at(dialogue.size + 1, message, lines(dialogue.map(pair => pair.1)))
 }
 
 // Runs one step, which has to be a mistake.
-fn expect_mistake(step: Text, message: Str) {
-  expect run_script([step]) == CommandResult { exit_code: 1, stderr: "scout: line 1: {message}\n" }
-}
+fn expect_mistake(step: Text, message: Str) { expect run_script([step]) == mistake_at(1, message) }
 
 test "each step is answered, and commits are there in the next run" with scenarios {
   with_tool(() => {
@@ -82,16 +83,9 @@ test "what's open at the end of a script is abandoned" with scenarios {
 test "a mistake stops the script with 1, and earlier commits stay" with scenarios {
   with_tool(() => {
     expect run_script(["begin ann", "write ann okafor Quick", "commit ann", "list ann", "begin bo"])
-      == CommandResult {
-        exit_code: 1,
-        stdout: "ann began\nann wrote okafor\nann committed\n",
-        stderr: "scout: line 4: transaction ann isn't open\n",
-      }
+      == mistake_at(4, "transaction ann isn't open", "ann began\nann wrote okafor\nann committed\n")
 
-    expect run_script(["", "read ann"]) == CommandResult {
-      exit_code: 1,
-      stderr: "scout: line 2: expected \"read TRANSACTION REPORT\"\n",
-    }
+    expect run_script(["", "read ann"]) == mistake_at(2, "expected \"read TRANSACTION REPORT\"")
 
     expect run_script(["begin bo", "list bo"]).stdout.contains("bo sees: okafor")
   })
@@ -166,7 +160,8 @@ test "whatever fails, a vacuum is done whole or not at all" with scenarios {
   })
 }
 
-test "so is one that spares commits, and that includes which are in reach" with scenarios {
+test "whatever fails, a vacuum that spares commits changes its versions and reach together"
+    with scenarios {
   with_tool(() => {
     _ = run_script(["begin bo", "write bo okafor Quick", "write bo silva Tall", "commit bo"])
     _ = run_command("club", input: revise.repeat(2))
@@ -269,41 +264,46 @@ test "compare lists the differences by name, with the transaction's own changes"
       ("abandon cy", "cy abandoned"),
     ])
 
-    expect run_script(["begin old 1", "compare old 1", "compare old 2"]) == CommandResult {
-      exit_code: 1,
-      stdout: "old began at commit 1\nold matches commit 1\n",
-      stderr: "scout: line 3: commit 2 is later than old's snapshot, which is commit 1\n",
-    }
+    expect run_script(["begin old 1", "compare old 1", "compare old 2"]) == mistake_at(
+      3,
+      "commit 2 is later than old's snapshot, which is commit 1",
+      "old began at commit 1\nold matches commit 1\n",
+    )
   })
 }
 
 test "a report that was overwritten by mistake is read and restored" with scenarios {
   with_tool(() => {
-    expect_answers([
-      ("begin ann", "ann began"),
-      ("write ann okafor Quick feet", "ann wrote okafor"),
-      ("write ann silva Good in the air", "ann wrote silva"),
-      ("commit ann", "ann committed"),
-      ("begin bo", "bo began"),
-      ("write bo okafor Pasted by mistake", "bo wrote okafor"),
-      ("write bo silva Good in the air, slow to turn", "bo wrote silva"),
-      ("commit bo", "bo committed"),
-      ("begin old 1", "old began at commit 1"),
-      ("read old okafor", "old read okafor: Quick feet"),
-      ("commit old", "old committed"),
-      ("begin bo", "bo began"),
-      ("restore bo 1 okafor", "bo restored 1 report from commit 1"),
-      ("restore bo 1 okafor", "bo restored 0 reports from commit 1"),
-      ("read bo okafor", "bo read okafor: Quick feet"),
-      ("commit bo", "bo committed"),
-      ("versions okafor", "okafor: written by commit 1, written by commit 2, written by commit 3"),
-      ("begin cy", "cy began"),
-      ("compare cy 1", "cy differs from commit 1: silva changed"),
-      ("compare cy 3", "cy matches commit 3"),
-      ("compare cy 0", "cy differs from commit 0: okafor added, silva added"),
-      ("pins", "no pins"),
-      ("# The script ends.", "cy abandoned"),
-    ])
+    expect_answers(
+      [
+        ("begin ann", "ann began"),
+        ("write ann okafor Quick feet", "ann wrote okafor"),
+        ("write ann silva Good in the air", "ann wrote silva"),
+        ("commit ann", "ann committed"),
+        ("begin bo", "bo began"),
+        ("write bo okafor Pasted by mistake", "bo wrote okafor"),
+        ("write bo silva Good in the air, slow to turn", "bo wrote silva"),
+        ("commit bo", "bo committed"),
+        ("begin old 1", "old began at commit 1"),
+        ("read old okafor", "old read okafor: Quick feet"),
+        ("commit old", "old committed"),
+        ("begin bo", "bo began"),
+        ("restore bo 1 okafor", "bo restored 1 report from commit 1"),
+        ("restore bo 1 okafor", "bo restored 0 reports from commit 1"),
+        ("read bo okafor", "bo read okafor: Quick feet"),
+        ("commit bo", "bo committed"),
+        (
+          "versions okafor",
+          "okafor: written by commit 1, written by commit 2, written by commit 3",
+        ),
+        ("begin cy", "cy began"),
+        ("compare cy 1", "cy differs from commit 1: silva changed"),
+        ("compare cy 3", "cy matches commit 3"),
+        ("compare cy 0", "cy differs from commit 0: okafor added, silva added"),
+        ("pins", "no pins"),
+      ],
+      left_open: ["cy"],
+    )
   })
 }
 
@@ -370,62 +370,66 @@ test "a pin keeps its commit through vacuums and later runs, until it's dropped"
 
 test "a restore loses a conflict only over a report that it put back" with scenarios {
   with_tool(() => {
-    expect_answers([
-      ("begin ann", "ann began"),
-      ("write ann ito Reads the game", "ann wrote ito"),
-      ("write ann okafor Quick feet", "ann wrote okafor"),
-      ("write ann silva Good in the air", "ann wrote silva"),
-      ("commit ann", "ann committed"),
-      ("begin ann", "ann began"),
-      ("write ann silva Wrong player", "ann wrote silva"),
-      ("delete ann okafor", "ann deleted okafor"),
-      ("write ann adams Wrong club", "ann wrote adams"),
-      ("commit ann", "ann committed"),
-      ("pin good 1", "pinned good at commit 1"),
-      ("begin ann", "ann began"),
-      ("begin bo", "bo began"),
-      ("restore ann good", "ann restored 3 reports from commit 1"),
-      ("write bo silva Slow to turn", "bo wrote silva"),
-      ("write bo okafor Seen again", "bo wrote okafor"),
-      ("commit bo", "bo committed"),
-      ("commit ann", "ann saved nothing: conflict on okafor"),
-      ("begin ann", "ann began"),
-      ("begin bo", "bo began"),
-      ("write ann berg Not yet saved", "ann wrote berg"),
-      ("restore ann good", "ann restored 4 reports from commit 1"),
-      ("compare ann good", "ann matches commit 1"),
-      ("write bo ito Captain material", "bo wrote ito"),
-      ("commit bo", "bo committed"),
-      ("commit ann", "ann committed"),
-      ("begin cy", "cy began"),
-      ("list cy", "cy sees: ito okafor silva"),
-      ("compare cy good", "cy differs from commit 1: ito changed"),
-      ("# The script ends.", "cy abandoned"),
-    ])
+    expect_answers(
+      [
+        ("begin ann", "ann began"),
+        ("write ann ito Reads the game", "ann wrote ito"),
+        ("write ann okafor Quick feet", "ann wrote okafor"),
+        ("write ann silva Good in the air", "ann wrote silva"),
+        ("commit ann", "ann committed"),
+        ("begin ann", "ann began"),
+        ("write ann silva Wrong player", "ann wrote silva"),
+        ("delete ann okafor", "ann deleted okafor"),
+        ("write ann adams Wrong club", "ann wrote adams"),
+        ("commit ann", "ann committed"),
+        ("pin good 1", "pinned good at commit 1"),
+        ("begin ann", "ann began"),
+        ("begin bo", "bo began"),
+        ("restore ann good", "ann restored 3 reports from commit 1"),
+        ("write bo silva Slow to turn", "bo wrote silva"),
+        ("write bo okafor Seen again", "bo wrote okafor"),
+        ("commit bo", "bo committed"),
+        ("commit ann", "ann saved nothing: conflict on okafor"),
+        ("begin ann", "ann began"),
+        ("begin bo", "bo began"),
+        ("write ann berg Not yet saved", "ann wrote berg"),
+        ("restore ann good", "ann restored 4 reports from commit 1"),
+        ("compare ann good", "ann matches commit 1"),
+        ("write bo ito Captain material", "bo wrote ito"),
+        ("commit bo", "bo committed"),
+        ("commit ann", "ann committed"),
+        ("begin cy", "cy began"),
+        ("list cy", "cy sees: ito okafor silva"),
+        ("compare cy good", "cy differs from commit 1: ito changed"),
+      ],
+      left_open: ["cy"],
+    )
   })
 }
 
 test "a restore that isn't committed yet outlasts its pin and a vacuum" with scenarios {
   with_tool(() => {
-    expect_answers([
-      ("begin ann", "ann began"),
-      ("write ann okafor Quick feet", "ann wrote okafor"),
-      ("commit ann", "ann committed"),
-      ("pin ann", "pinned ann at commit 1"),
-      ("begin ann", "ann began"),
-      ("write ann okafor Pasted by mistake", "ann wrote okafor"),
-      ("commit ann", "ann committed"),
-      ("begin ann", "ann began"),
-      ("restore ann ann", "ann restored 1 report from commit 1"),
-      ("unpin ann", "unpinned ann"),
-      ("vacuum", "vacuum removed 1 version"),
-      ("commit ann", "ann committed"),
-      ("versions okafor", "okafor: written by commit 2, written by commit 3"),
-      ("begin bo", "bo began"),
-      ("read bo okafor", "bo read okafor: Quick feet"),
-      ("compare bo 2", "bo differs from commit 2: okafor changed"),
-      ("# The script ends.", "bo abandoned"),
-    ])
+    expect_answers(
+      [
+        ("begin ann", "ann began"),
+        ("write ann okafor Quick feet", "ann wrote okafor"),
+        ("commit ann", "ann committed"),
+        ("pin ann", "pinned ann at commit 1"),
+        ("begin ann", "ann began"),
+        ("write ann okafor Pasted by mistake", "ann wrote okafor"),
+        ("commit ann", "ann committed"),
+        ("begin ann", "ann began"),
+        ("restore ann ann", "ann restored 1 report from commit 1"),
+        ("unpin ann", "unpinned ann"),
+        ("vacuum", "vacuum removed 1 version"),
+        ("commit ann", "ann committed"),
+        ("versions okafor", "okafor: written by commit 2, written by commit 3"),
+        ("begin bo", "bo began"),
+        ("read bo okafor", "bo read okafor: Quick feet"),
+        ("compare bo 2", "bo differs from commit 2: okafor changed"),
+      ],
+      left_open: ["bo"],
+    )
   })
 }
 
@@ -550,72 +554,76 @@ test "a deletion stays for a spared commit only to hide a text" with scenarios {
 
 test "a vacuum that spares commits still respects pins, readers and conflicts" with scenarios {
   with_tool(() => {
-    expect_answers([
-      ("begin ann", "ann began"),
-      ("write ann okafor First look", "ann wrote okafor"),
-      ("commit ann", "ann committed"),
-      ("pin deadline", "pinned deadline at commit 1"),
-      ("begin ann", "ann began"),
-      ("write ann okafor Second look", "ann wrote okafor"),
-      ("commit ann", "ann committed"),
-      ("begin ann", "ann began"),
-      ("write ann okafor Third look", "ann wrote okafor"),
-      ("commit ann", "ann committed"),
-      ("begin bo", "bo began"),
-      ("begin ann", "ann began"),
-      ("write ann okafor Fourth look", "ann wrote okafor"),
-      ("delete ann trial", "ann deleted trial"),
-      ("commit ann", "ann committed"),
-      ("begin ann", "ann began"),
-      ("write ann okafor Fifth look", "ann wrote okafor"),
-      ("commit ann", "ann committed"),
-      ("begin ann", "ann began"),
-      ("write ann okafor Sixth look", "ann wrote okafor"),
-      ("commit ann", "ann committed"),
-      ("vacuum keep 2", "vacuum removed 2 versions"),
-      (
-        "versions okafor",
-        "okafor: written by commit 1, written by commit 3, written by commit 5, written by commit 6",
-      ),
-      ("read bo okafor", "bo read okafor: Third look"),
-      ("write bo trial One match only", "bo wrote trial"),
-      ("commit bo", "bo saved nothing: conflict on trial"),
-      ("pin board 5", "pinned board at commit 5"),
-      ("pins", "pins: board at commit 5, deadline at commit 1"),
-      ("begin old 1", "old began at commit 1"),
-      ("read old okafor", "old read okafor: First look"),
-      ("# The script ends.", "old abandoned"),
-    ])
+    expect_answers(
+      [
+        ("begin ann", "ann began"),
+        ("write ann okafor First look", "ann wrote okafor"),
+        ("commit ann", "ann committed"),
+        ("pin deadline", "pinned deadline at commit 1"),
+        ("begin ann", "ann began"),
+        ("write ann okafor Second look", "ann wrote okafor"),
+        ("commit ann", "ann committed"),
+        ("begin ann", "ann began"),
+        ("write ann okafor Third look", "ann wrote okafor"),
+        ("commit ann", "ann committed"),
+        ("begin bo", "bo began"),
+        ("begin ann", "ann began"),
+        ("write ann okafor Fourth look", "ann wrote okafor"),
+        ("delete ann trial", "ann deleted trial"),
+        ("commit ann", "ann committed"),
+        ("begin ann", "ann began"),
+        ("write ann okafor Fifth look", "ann wrote okafor"),
+        ("commit ann", "ann committed"),
+        ("begin ann", "ann began"),
+        ("write ann okafor Sixth look", "ann wrote okafor"),
+        ("commit ann", "ann committed"),
+        ("vacuum keep 2", "vacuum removed 2 versions"),
+        (
+          "versions okafor",
+          "okafor: written by commit 1, written by commit 3, written by commit 5, written by commit 6",
+        ),
+        ("read bo okafor", "bo read okafor: Third look"),
+        ("write bo trial One match only", "bo wrote trial"),
+        ("commit bo", "bo saved nothing: conflict on trial"),
+        ("pin board 5", "pinned board at commit 5"),
+        ("pins", "pins: board at commit 5, deadline at commit 1"),
+        ("begin old 1", "old began at commit 1"),
+        ("read old okafor", "old read okafor: First look"),
+      ],
+      left_open: ["old"],
+    )
   })
 }
 
 test "nothing goes out of reach if a vacuum removes nothing, or spares every commit"
     with scenarios {
   with_tool(() => {
-    expect_answers([
-      ("vacuum keep 3", "vacuum removed 0 versions"),
-      ("begin ann", "ann began"),
-      ("write ann okafor Quick feet", "ann wrote okafor"),
-      ("commit ann", "ann committed"),
-      ("begin ann", "ann began"),
-      ("write ann silva Good in the air", "ann wrote silva"),
-      ("commit ann", "ann committed"),
-      ("begin ann", "ann began"),
-      ("write ann okafor Sign him", "ann wrote okafor"),
-      ("commit ann", "ann committed"),
-      ("vacuum keep 2", "vacuum removed 0 versions"),
-      ("begin old 1", "old began at commit 1"),
-      ("list old", "old sees: okafor"),
-      ("abandon old", "old abandoned"),
-      ("begin ann", "ann began"),
-      ("delete ann nobody", "ann deleted nobody"),
-      ("commit ann", "ann committed"),
-      ("vacuum keep 99999999999999999999999", "vacuum removed 1 version"),
-      ("begin cy", "cy began"),
-      ("compare cy 0", "cy differs from commit 0: okafor added, silva added"),
-      ("compare cy 1", "cy differs from commit 1: okafor changed, silva added"),
-      ("# The script ends.", "cy abandoned"),
-    ])
+    expect_answers(
+      [
+        ("vacuum keep 3", "vacuum removed 0 versions"),
+        ("begin ann", "ann began"),
+        ("write ann okafor Quick feet", "ann wrote okafor"),
+        ("commit ann", "ann committed"),
+        ("begin ann", "ann began"),
+        ("write ann silva Good in the air", "ann wrote silva"),
+        ("commit ann", "ann committed"),
+        ("begin ann", "ann began"),
+        ("write ann okafor Sign him", "ann wrote okafor"),
+        ("commit ann", "ann committed"),
+        ("vacuum keep 2", "vacuum removed 0 versions"),
+        ("begin old 1", "old began at commit 1"),
+        ("list old", "old sees: okafor"),
+        ("abandon old", "old abandoned"),
+        ("begin ann", "ann began"),
+        ("delete ann nobody", "ann deleted nobody"),
+        ("commit ann", "ann committed"),
+        ("vacuum keep 99999999999999999999999", "vacuum removed 1 version"),
+        ("begin cy", "cy began"),
+        ("compare cy 0", "cy differs from commit 0: okafor added, silva added"),
+        ("compare cy 1", "cy differs from commit 1: okafor changed, silva added"),
+      ],
+      left_open: ["cy"],
+    )
   })
 }
 
@@ -644,34 +652,47 @@ fn grade_okafor(grades: [Int]) -> Text {
   grades.map(grade => "begin ann\nwrite ann okafor Grade {grade}\ncommit ann\n").join("")
 }
 
-fn cut_short_at(line_number: Int, verb: Str, answers: Str) -> CommandResult {
-  CommandResult {
-    exit_code: 1,
-    stdout: answers,
-    stderr: "scout: line {line_number}: this {verb} has no line end, so it may be cut short\n",
-  }
+const five_grades = grade_okafor([1, 2, 3, 4, 5])
+
+fn no_line_end(verb: Str) -> Text { "this {verb} has no line end, so it may be cut short" }
+
+test "a vacuum with no line end is a mistake, and removes nothing" with scenarios {
+  with_tool(() => {
+    answers = "ann began\nann wrote okafor\nann committed\n".repeat(5)
+    expect run_command("club", input: "{five_grades}vacuum")
+      == mistake_at(16, no_line_end("vacuum"), answers)
+    expect run_script(["versions okafor"]).stdout == okafor_chain([1, 2, 3, 4, 5])
+  })
 }
 
-test "a vacuum or an unpinning with no line end is a mistake, and other last lines run"
+test "a vacuum that spares commits, at the end of a file with no line end, is a mistake"
     with scenarios {
   with_tool(() => {
-    expect run_command("club", input: "{grade_okafor([1, 2, 3, 4, 5])}vacuum")
-      == cut_short_at(16, "vacuum", "ann began\nann wrote okafor\nann committed\n".repeat(5))
-
+    _ = run_command("club", input: five_grades)
     write_file("nightly", "versions okafor\nvacuum keep 3")
-    expect run_command("club nightly") == cut_short_at(2, "vacuum", okafor_chain([1, 2, 3, 4, 5]))
+    expect run_command("club nightly")
+      == mistake_at(2, no_line_end("vacuum"), okafor_chain([1, 2, 3, 4, 5]))
+  })
+}
 
-    expect run_command("club", input: "pin day1 1\npin day12 2\nvacuum keep 2\nunpin day1")
-      == cut_short_at(4, "unpin", lines([
-        "pinned day1 at commit 1",
-        "pinned day12 at commit 2",
-        "vacuum removed 1 version",
-      ]))
+const pin_two_days = "pin day1 1\npin day12 2\nvacuum keep 2\n"
 
-    expect run_command("club", input: "pins\nbegin bo\nrestore bo day1\nread bo okafor\ncommit bo")
+test "an unpinning with no line end is a mistake, and drops no pin" with scenarios {
+  with_tool(() => {
+    _ = run_command("club", input: five_grades)
+    answers = "pinned day1 at commit 1\npinned day12 at commit 2\nvacuum removed 1 version\n"
+    expect run_command("club", input: "{pin_two_days}unpin day1")
+      == mistake_at(4, no_line_end("unpin"), answers)
+    expect_answers([("pins", "pins: day1 at commit 1, day12 at commit 2")])
+  })
+}
+
+test "a commit with no line end is run" with scenarios {
+  with_tool(() => {
+    _ = run_command("club", input: "{five_grades}{pin_two_days}")
+    expect run_command("club", input: "begin bo\nrestore bo day1\nread bo okafor\ncommit bo")
       == CommandResult {
         stdout: lines([
-          "pins: day1 at commit 1, day12 at commit 2",
           "bo began",
           "bo restored 1 report from commit 1",
           "bo read okafor: Grade 1",
@@ -679,14 +700,39 @@ test "a vacuum or an unpinning with no line end is a mistake, and other last lin
         ]),
       }
 
-    expect run_command("club", input: "unpin day12\r\nvacuum keep 3\r\n  vacuum \r")
-      == cut_short_at(3, "vacuum", "unpinned day12\nvacuum removed 1 version\n")
-
-    half_a_copy = "half of what a vacuum had copied ".repeat(20)
-    write_file("club/reports.draft", "scout reports 1\n{half_a_copy}")
-    expect run_command("club", input: "versions okafor\nvacuum\n# vacuum")
-      == CommandResult { stdout: "{okafor_chain([1, 4, 5, 6])}vacuum removed 2 versions\n" }
+    expect run_script(["versions okafor"]).stdout == okafor_chain([1, 2, 4, 5, 6])
   })
+}
+
+test "CR LF is a line end, but a CR alone isn't" with scenarios {
+  with_tool(() => {
+    _ = run_command("club", input: "{five_grades}{pin_two_days}{grade_okafor([6])}")
+    expect run_command("club", input: "unpin day12\r\nvacuum keep 3\r\n  vacuum \r")
+      == mistake_at(3, no_line_end("vacuum"), "unpinned day12\nvacuum removed 1 version\n")
+    expect run_script(["versions okafor"]).stdout == okafor_chain([1, 4, 5, 6])
+  })
+}
+
+test "a comment with no line end is skipped, even if it says vacuum" with scenarios {
+  with_tool(() => {
+    _ = run_command("club", input: five_grades)
+    expect run_command("club", input: "vacuum\n# vacuum")
+      == CommandResult { stdout: "vacuum removed 4 versions\n" }
+  })
+}
+
+test "part of a draft beside a sound log is cleared, and doesn't hinder a vacuum" with scenarios {
+  with_tool(() => {
+    _ = run_command("club", input: "{five_grades}{pin_two_days}")
+    write_file("club/reports.draft", part_of_a_draft(20))
+    expect run_script(["versions okafor", "vacuum"])
+      == CommandResult { stdout: "{okafor_chain([1, 2, 4, 5])}vacuum removed 1 version\n" }
+    expect store_files() == ["club/reports.log"]
+  })
+}
+
+fn part_of_a_draft(repeats: Size) -> Text {
+  "scout reports 1\n{"half of what a vacuum had copied ".repeat(repeats)}"
 }
 
 fn okafor_chain(commits: [Int]) -> Text {
@@ -703,7 +749,7 @@ fn lasting_answers(run: CommandResult) -> List<Text> {
 test "a script that's cut at any byte vacuums and unpins only as the whole one does"
     with scenarios {
   with_tool(() => {
-    _ = run_command("club", input: "{grade_okafor([1, 2, 3, 4, 5])}pin día1 1\npin día12 2\n")
+    _ = run_command("club", input: "{five_grades}pin día1 1\npin día12 2\n")
     log = read_file_bytes("club/reports.log") else panic("there's a log")
 
     ending = each("\n", "\r\n")
@@ -792,11 +838,11 @@ test "a mistake's line number counts blank lines and comments" with scenarios {
   with_tool(() => {
     _ = run_command("club", input: "{grade_okafor([1, 2, 3])}pin -1\npin Board\n")
     expect run_script(["pins", "", "# A pin never moves.", "pin board 1", "pin Board 1"])
-      == CommandResult {
-        exit_code: 1,
-        stdout: "pins: -1 at commit 3, Board at commit 3\npinned board at commit 1\n",
-        stderr: "scout: line 5: there's already a pin called Board\n",
-      }
+      == mistake_at(
+        5,
+        "there's already a pin called Board",
+        "pins: -1 at commit 3, Board at commit 3\npinned board at commit 1\n",
+      )
   })
 }
 
@@ -878,7 +924,7 @@ test "part of a draft with no log beside it stops the run with 2, and is left al
   with_tool(
     () => expect_refused_file(
       "reports.draft",
-      "scout reports 1\n{"half of what a vacuum had copied ".repeat(4)}",
+      part_of_a_draft(4),
       "reports.log is missing, and reports.draft may have some of its reports",
     )
   )
