@@ -31,6 +31,21 @@ fn expect_answers_until(rest: [Text], message: Str, dialogue: [(Text, Text)]) {
 // Runs one step, which has to be a mistake.
 fn expect_mistake(step: Text, message: Str) { expect run_script([step]) == mistake_at(1, message) }
 
+const revise =
+  "begin ann\nwrite ann okafor Slow\ndelete ann silva\nwrite ann ito Brave\ncommit ann\n"
+
+fn grade_okafor(grades: [Int]) -> Text {
+  grades.map(grade => "begin ann\nwrite ann okafor Grade {grade}\ncommit ann\n").join("")
+}
+
+const five_grades = grade_okafor([1, 2, 3, 4, 5])
+
+fn okafor_chain(commits: [Int]) -> Text {
+  "okafor: {commits.map(commit => "written by commit {commit}").join(", ")}\n"
+}
+
+// --- Transactions ---
+
 test "each step is answered, and commits are there in the next run" with scenarios {
   with_tool(() => {
     expect_answers([
@@ -53,21 +68,31 @@ test "each step is answered, and commits are there in the next run" with scenari
   })
 }
 
-test "vacuum clears what nobody can see from a report's chain" with scenarios {
+test "neither reads nor abandoned work conflict, but two deletions of a missing report do"
+    with scenarios {
   with_tool(() => expect_answers([
     ("begin ann", "ann began"),
-    ("write ann okafor Quick", "ann wrote okafor"),
+    ("write ann okafor First choice", "ann wrote okafor"),
+    ("write ann silva First choice", "ann wrote silva"),
     ("commit ann", "ann committed"),
-    ("begin bo", "bo began"),
     ("begin ann", "ann began"),
-    ("delete ann okafor", "ann deleted okafor"),
+    ("begin bo", "bo began"),
+    ("begin cy", "cy began"),
+    ("begin dee", "dee began"),
+    ("read ann silva", "ann read silva: First choice"),
+    ("read bo okafor", "bo read okafor: First choice"),
+    ("write cy okafor Never saved", "cy wrote okafor"),
+    ("abandon cy", "cy abandoned"),
+    ("write ann okafor Second choice", "ann wrote okafor"),
+    ("delete ann ito", "ann deleted ito"),
+    ("write bo silva Second choice", "bo wrote silva"),
+    ("delete dee ito", "dee deleted ito"),
     ("commit ann", "ann committed"),
-    ("vacuum", "vacuum removed 0 versions"),
-    ("versions okafor", "okafor: written by commit 1, deleted by commit 2"),
-    ("read bo okafor", "bo read okafor: Quick"),
+    ("commit dee", "dee saved nothing: conflict on ito"),
+    ("begin cy", "cy began"),
+    ("commit cy", "cy committed"),
     ("commit bo", "bo committed"),
-    ("vacuum", "vacuum removed 2 versions"),
-    ("versions okafor", "okafor has no versions"),
+    ("versions silva", "silva: written by commit 1, written by commit 3"),
   ]))
 }
 
@@ -80,124 +105,15 @@ test "what's open at the end of a script is abandoned" with scenarios {
   })
 }
 
-test "a mistake stops the script with 1, and earlier commits stay" with scenarios {
+test "the transactions that a script leaves open are abandoned in order of name" with scenarios {
   with_tool(() => {
-    expect run_script(["begin ann", "write ann okafor Quick", "commit ann", "list ann", "begin bo"])
-      == mistake_at(4, "transaction ann isn't open", "ann began\nann wrote okafor\nann committed\n")
-
-    expect run_script(["", "read ann"]) == mistake_at(2, "expected \"read TRANSACTION REPORT\"")
-
-    expect run_script(["begin bo", "list bo"]).stdout.contains("bo sees: okafor")
-  })
-}
-
-test "a file that can't be used stops the run with 2, and is left alone" with scenarios {
-  with_tool(() => {
-    expect run_command("club missing")
-      == CommandResult { exit_code: 2, stderr: "scout: \"missing\": no such file or folder\n" }
-    expect read_file("club/reports.log") is none
-
-    write_file("club/reports.log", "Somebody's notes on the match")
-    expect run_script([])
-      == CommandResult { exit_code: 2, stderr: "scout: reports.log isn't a store of reports\n" }
-    expect read_file("club/reports.log") == "Somebody's notes on the match"
-  })
-}
-
-test "a write that fails ends the run with 2, and its commit isn't acknowledged" with scenarios {
-  with_tool(() => {
-    main_host().edit_disk((edit disk) => disk.max_file_size = 1000)
-    run = run_script(["begin ann", "write ann okafor {"x".repeat(1000)}", "commit ann", "begin bo"])
-    expect run.exit_code == 2 and run.stdout == "ann began\nann wrote okafor\n"
-    expect run.stderr.contains("too large")
-    expect run_script(["begin bo", "list bo"]).stdout.contains("bo sees no reports")
-  })
-}
-
-test "a commit is acknowledged while the input is still open, and outlives a kill" with scenarios {
-  with_tool(() => {
-    process = start_command("club")
-    process.type_text("begin ann\nwrite ann okafor Quick\ncommit ann\n")
-    expect becomes_true(1s, () => process.stdout().ends_with("ann committed\n"))
-    expect run_script([])
-      == CommandResult { exit_code: 2, stderr: "scout: the store is in use by another run\n" }
-
-    process.signal(:kill)
-    _ = process.wait_for_exit(1s)
-    expect run_script(["begin bo", "list bo"]).stdout.contains("bo sees: okafor")
-  })
-}
-
-test "two runs at once act as if one ran after the other" with scenarios {
-  with_tool(() => {
-    write_file("first", lines(["begin ann", "list ann", "write ann okafor Quick", "commit ann"]))
-    write_file("second", lines(["begin bo", "list bo", "write bo silva Tall", "commit bo"]))
-    write_file("list", lines(["begin cy", "list cy"]))
-    check_concurrent("club first", "club second", reads: ["club list"], busy: ["in use"])
-  })
-}
-
-const revise =
-  "begin ann\nwrite ann okafor Slow\ndelete ann silva\nwrite ann ito Brave\ncommit ann\n"
-
-const show = "begin cy\nlist cy\nread cy okafor\nread cy silva\nread cy ito\n"
-
-// These try a kill, a power cut and a failing disk at each file operation, and again in recovery.
-test "whatever fails, a commit is saved whole or not at all" with scenarios {
-  with_tool(() => {
-    write_file("show", show)
-    _ = run_script(["begin bo", "write bo okafor Quick", "write bo silva Tall", "commit bo"])
-    check_all_or_nothing("club", input: revise, reads: ["club show"])
-  })
-}
-
-test "whatever fails, a vacuum is done whole or not at all" with scenarios {
-  with_tool(() => {
-    write_file("show", "{show}versions okafor\nversions silva\n")
-    _ = run_script(["begin bo", "write bo okafor Quick", "write bo silva Tall", "commit bo"])
-    _ = run_command("club", input: revise)
-    check_all_or_nothing("club", input: "vacuum\n", reads: ["club show"])
-  })
-}
-
-test "whatever fails, a vacuum that spares commits changes its versions and reach together"
-    with scenarios {
-  with_tool(() => {
-    _ = run_script(["begin bo", "write bo okafor Quick", "write bo silva Tall", "commit bo"])
-    _ = run_command("club", input: revise.repeat(2))
-    write_file("spared", "versions okafor\nbegin old 2\nlist old\nread old okafor\n")
-    write_file("earlier", "begin old 1\nlist old\nread old okafor\n")
-    check_all_or_nothing("club", input: "vacuum keep 2\n", reads: ["club spared", "club earlier"])
-  })
-}
-
-test "whatever fails, each commit that was printed is there on reopening" with scenarios {
-  with_tool(() => {
-    var script = "begin bo\nwrite bo uncommitted Never saved\n"
-    for round in 1..=3 {
-      script.add("begin ann\nwrite ann okafor {round}\ncommit ann\nvacuum\n")
+    expect run_script(["begin zoe", "begin ann", "begin Bo"]) == CommandResult {
+      stdout: "zoe began\nann began\nBo began\nBo abandoned\nann abandoned\nzoe abandoned\n",
     }
-
-    acknowledged = simulate(() => run_command("club", input: script)).stdout.count("ann committed")
-
-    found = run_command("club", input: show)
-    expect found == shown_after(acknowledged) or found == shown_after(acknowledged + 1)
-    power_loss()
-    expect run_command("club", input: show) == found
   })
 }
 
-fn shown_after(round: Int) -> CommandResult {
-  reports = if round == 0 {
-    "cy sees no reports\ncy found no okafor"
-  } else {
-    "cy sees: okafor\ncy read okafor: {round}"
-  }
-
-  CommandResult {
-    stdout: "cy began\n{reports}\ncy found no silva\ncy found no ito\ncy abandoned\n",
-  }
-}
+// --- Pins and earlier commits ---
 
 test "pins are listed by name, and are there in the next run" with scenarios {
   with_tool(() => {
@@ -216,94 +132,16 @@ test "pins are listed by name, and are there in the next run" with scenarios {
   })
 }
 
-test "a mistake about a pin or a point stops the script with 1, and changes nothing"
+test "a point is a commit's number only if it's all digits, so a pin can be called -1"
     with scenarios {
   with_tool(() => {
-    _ = run_script(["begin bo", "write bo okafor Quick", "commit bo", "pin first"])
-    _ = run_command("club", input: "{revise}{revise}vacuum\n{revise}")
-    log = read_file_bytes("club/reports.log")
-
-    expect_mistake("pin first", "there's already a pin called first")
-    expect_mistake("pin 12", "a pin can't be called 12, since that's a commit's number")
-    expect_mistake("unpin last", "there's no pin called last")
-    expect_mistake("unpin 1", "there's no pin called 1")
-    expect_mistake("pin new last", "there's no pin called last")
-    expect_mistake("pin new 5", "commit 5 is past the last commit, which is 4")
-    expect_mistake("pin new {"9".repeat(20)}", "commit {"9".repeat(20)} is past the last commit")
-    expect_mistake("pin new 2", "commit 2 is out of reach, but all from commit 3 on are in reach")
-    expect_mistake("begin old 0", "commit 0 is out of reach, but all from commit 3 on are in reach")
-    expect read_file_bytes("club/reports.log") == log
-
-    expect_answers([("pin a 1", "pinned a at commit 1"), ("pin b 3", "pinned b at commit 3")])
-  })
-}
-
-test "whatever fails, a pin or an unpinning is done whole or not at all" with scenarios {
-  with_tool(() => {
-    write_file("show", "{show}pins\n")
-    _ = run_command("club", input: "{revise}pin first\n")
-    check_all_or_nothing("club", input: each("pin start 0\n", "unpin first\n"), reads: [
-      "club show",
+    _ = run_command("club", input: grade_okafor([1, 2, 3]))
+    expect_answers_until(["restore old Board", "pins"], "transaction old is read-only", [
+      ("pin -1 003", "pinned -1 at commit 3"),
+      ("pin Board -1", "pinned Board at commit 3"),
+      ("begin old -1", "old began at commit 3"),
+      ("compare old Board", "old matches commit 3"),
     ])
-  })
-}
-
-test "compare lists the differences by name, with the transaction's own changes" with scenarios {
-  with_tool(() => {
-    _ = run_script(["begin bo", "write bo silva Tall", "write bo okafor Quick", "commit bo"])
-    _ = run_command("club", input: revise)
-    expect_answers([
-      ("begin cy", "cy began"),
-      ("compare cy 2", "cy matches commit 2"),
-      ("compare cy 1", "cy differs from commit 1: ito added, okafor changed, silva deleted"),
-      ("write cy okafor Quick", "cy wrote okafor"),
-      ("write cy adams Young", "cy wrote adams"),
-      ("delete cy ito", "cy deleted ito"),
-      ("delete cy nobody", "cy deleted nobody"),
-      ("compare cy 1", "cy differs from commit 1: adams added, silva deleted"),
-      ("abandon cy", "cy abandoned"),
-    ])
-
-    expect run_script(["begin old 1", "compare old 1", "compare old 2"]) == mistake_at(
-      3,
-      "commit 2 is later than old's snapshot, which is commit 1",
-      "old began at commit 1\nold matches commit 1\n",
-    )
-  })
-}
-
-test "a report that was overwritten by mistake is read and restored" with scenarios {
-  with_tool(() => {
-    expect_answers(
-      [
-        ("begin ann", "ann began"),
-        ("write ann okafor Quick feet", "ann wrote okafor"),
-        ("write ann silva Good in the air", "ann wrote silva"),
-        ("commit ann", "ann committed"),
-        ("begin bo", "bo began"),
-        ("write bo okafor Pasted by mistake", "bo wrote okafor"),
-        ("write bo silva Good in the air, slow to turn", "bo wrote silva"),
-        ("commit bo", "bo committed"),
-        ("begin old 1", "old began at commit 1"),
-        ("read old okafor", "old read okafor: Quick feet"),
-        ("commit old", "old committed"),
-        ("begin bo", "bo began"),
-        ("restore bo 1 okafor", "bo restored 1 report from commit 1"),
-        ("restore bo 1 okafor", "bo restored 0 reports from commit 1"),
-        ("read bo okafor", "bo read okafor: Quick feet"),
-        ("commit bo", "bo committed"),
-        (
-          "versions okafor",
-          "okafor: written by commit 1, written by commit 2, written by commit 3",
-        ),
-        ("begin cy", "cy began"),
-        ("compare cy 1", "cy differs from commit 1: silva changed"),
-        ("compare cy 3", "cy matches commit 3"),
-        ("compare cy 0", "cy differs from commit 0: okafor added, silva added"),
-        ("pins", "no pins"),
-      ],
-      left_open: ["cy"],
-    )
   })
 }
 
@@ -364,6 +202,109 @@ test "a pin keeps its commit through vacuums and later runs, until it's dropped"
         ("begin b 3", "b began at commit 3"),
         ("list b", "b sees: ito okafor"),
       ],
+    )
+  })
+}
+
+test "the past can be read after an idle vacuum, but not changed" with scenarios {
+  with_tool(() => {
+    expect_answers_until(
+      ["write old okafor Changing the past", "commit old"],
+      "transaction old is read-only",
+      [
+        ("begin ann", "ann began"),
+        ("write ann okafor Quick feet", "ann wrote okafor"),
+        ("commit ann", "ann committed"),
+        ("begin ann", "ann began"),
+        ("write ann silva Good in the air", "ann wrote silva"),
+        ("commit ann", "ann committed"),
+        ("vacuum", "vacuum removed 0 versions"),
+        ("begin old 1", "old began at commit 1"),
+        ("list old", "old sees: okafor"),
+      ],
+    )
+  })
+}
+
+test "a mistake about a pin or a point stops the script with 1, and changes nothing"
+    with scenarios {
+  with_tool(() => {
+    _ = run_script(["begin bo", "write bo okafor Quick", "commit bo", "pin first"])
+    _ = run_command("club", input: "{revise}{revise}vacuum\n{revise}")
+    log = read_file_bytes("club/reports.log")
+
+    expect_mistake("pin first", "there's already a pin called first")
+    expect_mistake("pin 12", "a pin can't be called 12, since that's a commit's number")
+    expect_mistake("unpin last", "there's no pin called last")
+    expect_mistake("unpin 1", "there's no pin called 1")
+    expect_mistake("pin new last", "there's no pin called last")
+    expect_mistake("pin new 5", "commit 5 is past the last commit, which is 4")
+    expect_mistake("pin new {"9".repeat(20)}", "commit {"9".repeat(20)} is past the last commit")
+    expect_mistake("pin new 2", "commit 2 is out of reach, but all from commit 3 on are in reach")
+    expect_mistake("begin old 0", "commit 0 is out of reach, but all from commit 3 on are in reach")
+    expect read_file_bytes("club/reports.log") == log
+
+    expect_answers([("pin a 1", "pinned a at commit 1"), ("pin b 3", "pinned b at commit 3")])
+  })
+}
+
+// --- Comparing and restoring ---
+
+test "compare lists the differences by name, with the transaction's own changes" with scenarios {
+  with_tool(() => {
+    _ = run_script(["begin bo", "write bo silva Tall", "write bo okafor Quick", "commit bo"])
+    _ = run_command("club", input: revise)
+    expect_answers([
+      ("begin cy", "cy began"),
+      ("compare cy 2", "cy matches commit 2"),
+      ("compare cy 1", "cy differs from commit 1: ito added, okafor changed, silva deleted"),
+      ("write cy okafor Quick", "cy wrote okafor"),
+      ("write cy adams Young", "cy wrote adams"),
+      ("delete cy ito", "cy deleted ito"),
+      ("delete cy nobody", "cy deleted nobody"),
+      ("compare cy 1", "cy differs from commit 1: adams added, silva deleted"),
+      ("abandon cy", "cy abandoned"),
+    ])
+
+    expect run_script(["begin old 1", "compare old 1", "compare old 2"]) == mistake_at(
+      3,
+      "commit 2 is later than old's snapshot, which is commit 1",
+      "old began at commit 1\nold matches commit 1\n",
+    )
+  })
+}
+
+test "a report that was overwritten by mistake is read and restored" with scenarios {
+  with_tool(() => {
+    expect_answers(
+      [
+        ("begin ann", "ann began"),
+        ("write ann okafor Quick feet", "ann wrote okafor"),
+        ("write ann silva Good in the air", "ann wrote silva"),
+        ("commit ann", "ann committed"),
+        ("begin bo", "bo began"),
+        ("write bo okafor Pasted by mistake", "bo wrote okafor"),
+        ("write bo silva Good in the air, slow to turn", "bo wrote silva"),
+        ("commit bo", "bo committed"),
+        ("begin old 1", "old began at commit 1"),
+        ("read old okafor", "old read okafor: Quick feet"),
+        ("commit old", "old committed"),
+        ("begin bo", "bo began"),
+        ("restore bo 1 okafor", "bo restored 1 report from commit 1"),
+        ("restore bo 1 okafor", "bo restored 0 reports from commit 1"),
+        ("read bo okafor", "bo read okafor: Quick feet"),
+        ("commit bo", "bo committed"),
+        (
+          "versions okafor",
+          "okafor: written by commit 1, written by commit 2, written by commit 3",
+        ),
+        ("begin cy", "cy began"),
+        ("compare cy 1", "cy differs from commit 1: silva changed"),
+        ("compare cy 3", "cy matches commit 3"),
+        ("compare cy 0", "cy differs from commit 0: okafor added, silva added"),
+        ("pins", "no pins"),
+      ],
+      left_open: ["cy"],
     )
   })
 }
@@ -433,26 +374,6 @@ test "a restore that isn't committed yet outlasts its pin and a vacuum" with sce
   })
 }
 
-test "the past can be read after an idle vacuum, but not changed" with scenarios {
-  with_tool(() => {
-    expect_answers_until(
-      ["write old okafor Changing the past", "commit old"],
-      "transaction old is read-only",
-      [
-        ("begin ann", "ann began"),
-        ("write ann okafor Quick feet", "ann wrote okafor"),
-        ("commit ann", "ann committed"),
-        ("begin ann", "ann began"),
-        ("write ann silva Good in the air", "ann wrote silva"),
-        ("commit ann", "ann committed"),
-        ("vacuum", "vacuum removed 0 versions"),
-        ("begin old 1", "old began at commit 1"),
-        ("list old", "old sees: okafor"),
-      ],
-    )
-  })
-}
-
 test "a transaction can't restore from a point that's later than its snapshot" with scenarios {
   with_tool(() => {
     expect_answers_until(
@@ -467,6 +388,26 @@ test "a transaction can't restore from a point that's later than its snapshot" w
       ],
     )
   })
+}
+
+// --- Vacuum ---
+
+test "vacuum clears what nobody can see from a report's chain" with scenarios {
+  with_tool(() => expect_answers([
+    ("begin ann", "ann began"),
+    ("write ann okafor Quick", "ann wrote okafor"),
+    ("commit ann", "ann committed"),
+    ("begin bo", "bo began"),
+    ("begin ann", "ann began"),
+    ("delete ann okafor", "ann deleted okafor"),
+    ("commit ann", "ann committed"),
+    ("vacuum", "vacuum removed 0 versions"),
+    ("versions okafor", "okafor: written by commit 1, deleted by commit 2"),
+    ("read bo okafor", "bo read okafor: Quick"),
+    ("commit bo", "bo committed"),
+    ("vacuum", "vacuum removed 2 versions"),
+    ("versions okafor", "okafor has no versions"),
+  ]))
 }
 
 test "a spared commit can be restored from in a later run, until a vacuum passes it"
@@ -648,11 +589,64 @@ test "a mistake after vacuum stops the script with 1, and changes nothing" with 
   })
 }
 
-fn grade_okafor(grades: [Int]) -> Text {
-  grades.map(grade => "begin ann\nwrite ann okafor Grade {grade}\ncommit ann\n").join("")
+// --- Reading a script ---
+
+test "a script may have a byte-order mark, CR LF and tabs, and its names are taken as they are"
+    with scenarios {
+  with_tool(() => {
+    script: List<Text> = [
+      "\u{feff}begin ann",
+      "",
+      "  # From the away match",
+      " write\tann  núñez  Quick,  plays #9 \t",
+      "write ann nunez Another player",
+      "write ann Silva Tall",
+      "read ann núñez",
+      "read ann silva",
+      "list ann",
+      "commit ann",
+    ]
+
+    write_file("visit", script.map(line => "{line}\r\n").join(""))
+    expect run_command("club visit") == CommandResult {
+      stdout: lines([
+        "ann began",
+        "ann wrote núñez",
+        "ann wrote nunez",
+        "ann wrote Silva",
+        "ann read núñez: Quick,  plays #9",
+        "ann found no silva",
+        "ann sees: Silva nunez núñez",
+        "ann committed",
+      ]),
+    }
+  })
 }
 
-const five_grades = grade_okafor([1, 2, 3, 4, 5])
+test "a mistake stops the script with 1, and earlier commits stay" with scenarios {
+  with_tool(() => {
+    expect run_script(["begin ann", "write ann okafor Quick", "commit ann", "list ann", "begin bo"])
+      == mistake_at(4, "transaction ann isn't open", "ann began\nann wrote okafor\nann committed\n")
+
+    expect run_script(["", "read ann"]) == mistake_at(2, "expected \"read TRANSACTION REPORT\"")
+
+    expect run_script(["begin bo", "list bo"]).stdout.contains("bo sees: okafor")
+  })
+}
+
+test "a mistake's line number counts blank lines and comments" with scenarios {
+  with_tool(() => {
+    _ = run_command("club", input: "{grade_okafor([1, 2, 3])}pin -1\npin Board\n")
+    expect run_script(["pins", "", "# A pin never moves.", "pin board 1", "pin Board 1"])
+      == mistake_at(
+        5,
+        "there's already a pin called Board",
+        "pins: -1 at commit 3, Board at commit 3\npinned board at commit 1\n",
+      )
+  })
+}
+
+// --- Scripts that may have been cut short ---
 
 fn no_line_end(verb: Str) -> Text { "this {verb} has no line end, so it may be cut short" }
 
@@ -721,24 +715,6 @@ test "a comment with no line end is skipped, even if it says vacuum" with scenar
   })
 }
 
-test "part of a draft beside a sound log is cleared, and doesn't hinder a vacuum" with scenarios {
-  with_tool(() => {
-    _ = run_command("club", input: "{five_grades}{pin_two_days}")
-    write_file("club/reports.draft", part_of_a_draft(20))
-    expect run_script(["versions okafor", "vacuum"])
-      == CommandResult { stdout: "{okafor_chain([1, 2, 4, 5])}vacuum removed 1 version\n" }
-    expect store_files() == ["club/reports.log"]
-  })
-}
-
-fn part_of_a_draft(repeats: Size) -> Text {
-  "scout reports 1\n{"half of what a vacuum had copied ".repeat(repeats)}"
-}
-
-fn okafor_chain(commits: [Int]) -> Text {
-  "okafor: {commits.map(commit => "written by commit {commit}").join(", ")}\n"
-}
-
 // The answers to the steps that can't be undone.
 fn lasting_answers(run: CommandResult) -> List<Text> {
   run.stdout.lines()
@@ -773,109 +749,10 @@ test "a script that's cut at any byte vacuums and unpins only as the whole one d
   })
 }
 
-test "a whole draft that's later than the log stops the run with 2, and is named" with scenarios {
-  with_tool(() => {
-    _ = run_command("club", input: grade_okafor([1]))
-    _ = run_command("lost", input: grade_okafor([1, 2, 3]))
-    write_file("club/reports.draft", read_file_bytes("lost/reports.log") else panic("it was made"))
-    expect run_script(["pins"]) == CommandResult {
-      exit_code: 2,
-      stderr: "scout: reports.draft is at commit 3, but reports.log is only at commit 1\n",
-    }
-  })
-}
+// --- Files that can't be used ---
 
-test "neither reads nor abandoned work conflict, but two deletions of a missing report do"
-    with scenarios {
-  with_tool(() => expect_answers([
-    ("begin ann", "ann began"),
-    ("write ann okafor First choice", "ann wrote okafor"),
-    ("write ann silva First choice", "ann wrote silva"),
-    ("commit ann", "ann committed"),
-    ("begin ann", "ann began"),
-    ("begin bo", "bo began"),
-    ("begin cy", "cy began"),
-    ("begin dee", "dee began"),
-    ("read ann silva", "ann read silva: First choice"),
-    ("read bo okafor", "bo read okafor: First choice"),
-    ("write cy okafor Never saved", "cy wrote okafor"),
-    ("abandon cy", "cy abandoned"),
-    ("write ann okafor Second choice", "ann wrote okafor"),
-    ("delete ann ito", "ann deleted ito"),
-    ("write bo silva Second choice", "bo wrote silva"),
-    ("delete dee ito", "dee deleted ito"),
-    ("commit ann", "ann committed"),
-    ("commit dee", "dee saved nothing: conflict on ito"),
-    ("begin cy", "cy began"),
-    ("commit cy", "cy committed"),
-    ("commit bo", "bo committed"),
-    ("versions silva", "silva: written by commit 1, written by commit 3"),
-  ]))
-}
-
-test "the transactions that a script leaves open are abandoned in order of name" with scenarios {
-  with_tool(() => {
-    expect run_script(["begin zoe", "begin ann", "begin Bo"]) == CommandResult {
-      stdout: "zoe began\nann began\nBo began\nBo abandoned\nann abandoned\nzoe abandoned\n",
-    }
-  })
-}
-
-test "a point is a commit's number only if it's all digits, so a pin can be called -1"
-    with scenarios {
-  with_tool(() => {
-    _ = run_command("club", input: grade_okafor([1, 2, 3]))
-    expect_answers_until(["restore old Board", "pins"], "transaction old is read-only", [
-      ("pin -1 003", "pinned -1 at commit 3"),
-      ("pin Board -1", "pinned Board at commit 3"),
-      ("begin old -1", "old began at commit 3"),
-      ("compare old Board", "old matches commit 3"),
-    ])
-  })
-}
-
-test "a mistake's line number counts blank lines and comments" with scenarios {
-  with_tool(() => {
-    _ = run_command("club", input: "{grade_okafor([1, 2, 3])}pin -1\npin Board\n")
-    expect run_script(["pins", "", "# A pin never moves.", "pin board 1", "pin Board 1"])
-      == mistake_at(
-        5,
-        "there's already a pin called Board",
-        "pins: -1 at commit 3, Board at commit 3\npinned board at commit 1\n",
-      )
-  })
-}
-
-test "a script may have a byte-order mark, CR LF and tabs, and its names are taken as they are"
-    with scenarios {
-  with_tool(() => {
-    script: List<Text> = [
-      "\u{feff}begin ann",
-      "",
-      "  # From the away match",
-      " write\tann  núñez  Quick,  plays #9 \t",
-      "write ann nunez Another player",
-      "write ann Silva Tall",
-      "read ann núñez",
-      "read ann silva",
-      "list ann",
-      "commit ann",
-    ]
-
-    write_file("visit", script.map(line => "{line}\r\n").join(""))
-    expect run_command("club visit") == CommandResult {
-      stdout: lines([
-        "ann began",
-        "ann wrote núñez",
-        "ann wrote nunez",
-        "ann wrote Silva",
-        "ann read núñez: Quick,  plays #9",
-        "ann found no silva",
-        "ann sees: Silva nunez núñez",
-        "ann committed",
-      ]),
-    }
-  })
+fn store_files() -> List<Text> {
+  main_host().edit_disk((edit disk) => disk.files.keys()).filter(path => path.starts_with("club/"))
 }
 
 // Gives the store's folder one file, which a run has to refuse, leave as it is, and add nothing to.
@@ -886,8 +763,17 @@ fn expect_refused_file(name: Str, contents: Str, message: Str) {
   expect store_files() == ["club/{name}"]
 }
 
-fn store_files() -> List<Text> {
-  main_host().edit_disk((edit disk) => disk.files.keys()).filter(path => path.starts_with("club/"))
+test "a file that can't be used stops the run with 2, and is left alone" with scenarios {
+  with_tool(() => {
+    expect run_command("club missing")
+      == CommandResult { exit_code: 2, stderr: "scout: \"missing\": no such file or folder\n" }
+    expect read_file("club/reports.log") is none
+
+    write_file("club/reports.log", "Somebody's notes on the match")
+    expect run_script([])
+      == CommandResult { exit_code: 2, stderr: "scout: reports.log isn't a store of reports\n" }
+    expect read_file("club/reports.log") == "Somebody's notes on the match"
+  })
 }
 
 test "a missing script stops the run with 2, though there are steps on standard input"
@@ -919,6 +805,10 @@ test "a damaged log stops the run with 2, and is left alone" with scenarios {
   )
 }
 
+fn part_of_a_draft(repeats: Size) -> Text {
+  "scout reports 1\n{"half of what a vacuum had copied ".repeat(repeats)}"
+}
+
 test "part of a draft with no log beside it stops the run with 2, and is left alone"
     with scenarios {
   with_tool(
@@ -928,4 +818,130 @@ test "part of a draft with no log beside it stops the run with 2, and is left al
       "reports.log is missing, and reports.draft may have some of its reports",
     )
   )
+}
+
+test "part of a draft beside a sound log is cleared, and doesn't hinder a vacuum" with scenarios {
+  with_tool(() => {
+    _ = run_command("club", input: "{five_grades}{pin_two_days}")
+    write_file("club/reports.draft", part_of_a_draft(20))
+    expect run_script(["versions okafor", "vacuum"])
+      == CommandResult { stdout: "{okafor_chain([1, 2, 4, 5])}vacuum removed 1 version\n" }
+    expect store_files() == ["club/reports.log"]
+  })
+}
+
+test "a whole draft that's later than the log stops the run with 2, and is named" with scenarios {
+  with_tool(() => {
+    _ = run_command("club", input: grade_okafor([1]))
+    _ = run_command("lost", input: grade_okafor([1, 2, 3]))
+    write_file("club/reports.draft", read_file_bytes("lost/reports.log") else panic("it was made"))
+    expect run_script(["pins"]) == CommandResult {
+      exit_code: 2,
+      stderr: "scout: reports.draft is at commit 3, but reports.log is only at commit 1\n",
+    }
+  })
+}
+
+// --- Kills, failing disks and other runs ---
+
+test "a write that fails ends the run with 2, and its commit isn't acknowledged" with scenarios {
+  with_tool(() => {
+    main_host().edit_disk((edit disk) => disk.max_file_size = 1000)
+    run = run_script(["begin ann", "write ann okafor {"x".repeat(1000)}", "commit ann", "begin bo"])
+    expect run.exit_code == 2 and run.stdout == "ann began\nann wrote okafor\n"
+    expect run.stderr.contains("too large")
+    expect run_script(["begin bo", "list bo"]).stdout.contains("bo sees no reports")
+  })
+}
+
+test "a commit is acknowledged while the input is still open, and outlives a kill" with scenarios {
+  with_tool(() => {
+    process = start_command("club")
+    process.type_text("begin ann\nwrite ann okafor Quick\ncommit ann\n")
+    expect becomes_true(1s, () => process.stdout().ends_with("ann committed\n"))
+    expect run_script([])
+      == CommandResult { exit_code: 2, stderr: "scout: the store is in use by another run\n" }
+
+    process.signal(:kill)
+    _ = process.wait_for_exit(1s)
+    expect run_script(["begin bo", "list bo"]).stdout.contains("bo sees: okafor")
+  })
+}
+
+test "two runs at once act as if one ran after the other" with scenarios {
+  with_tool(() => {
+    write_file("first", lines(["begin ann", "list ann", "write ann okafor Quick", "commit ann"]))
+    write_file("second", lines(["begin bo", "list bo", "write bo silva Tall", "commit bo"]))
+    write_file("list", lines(["begin cy", "list cy"]))
+    check_concurrent("club first", "club second", reads: ["club list"], busy: ["in use"])
+  })
+}
+
+const show = "begin cy\nlist cy\nread cy okafor\nread cy silva\nread cy ito\n"
+
+// These try a kill, a power cut and a failing disk at each file operation, and again in recovery.
+test "whatever fails, a commit is saved whole or not at all" with scenarios {
+  with_tool(() => {
+    write_file("show", show)
+    _ = run_script(["begin bo", "write bo okafor Quick", "write bo silva Tall", "commit bo"])
+    check_all_or_nothing("club", input: revise, reads: ["club show"])
+  })
+}
+
+test "whatever fails, a pin or an unpinning is done whole or not at all" with scenarios {
+  with_tool(() => {
+    write_file("show", "{show}pins\n")
+    _ = run_command("club", input: "{revise}pin first\n")
+    check_all_or_nothing("club", input: each("pin start 0\n", "unpin first\n"), reads: [
+      "club show",
+    ])
+  })
+}
+
+test "whatever fails, a vacuum is done whole or not at all" with scenarios {
+  with_tool(() => {
+    write_file("show", "{show}versions okafor\nversions silva\n")
+    _ = run_script(["begin bo", "write bo okafor Quick", "write bo silva Tall", "commit bo"])
+    _ = run_command("club", input: revise)
+    check_all_or_nothing("club", input: "vacuum\n", reads: ["club show"])
+  })
+}
+
+test "whatever fails, a vacuum that spares commits changes its versions and reach together"
+    with scenarios {
+  with_tool(() => {
+    _ = run_script(["begin bo", "write bo okafor Quick", "write bo silva Tall", "commit bo"])
+    _ = run_command("club", input: revise.repeat(2))
+    write_file("spared", "versions okafor\nbegin old 2\nlist old\nread old okafor\n")
+    write_file("earlier", "begin old 1\nlist old\nread old okafor\n")
+    check_all_or_nothing("club", input: "vacuum keep 2\n", reads: ["club spared", "club earlier"])
+  })
+}
+
+test "whatever fails, each commit that was printed is there on reopening" with scenarios {
+  with_tool(() => {
+    var script = "begin bo\nwrite bo uncommitted Never saved\n"
+    for round in 1..=3 {
+      script.add("begin ann\nwrite ann okafor {round}\ncommit ann\nvacuum\n")
+    }
+
+    acknowledged = simulate(() => run_command("club", input: script)).stdout.count("ann committed")
+
+    found = run_command("club", input: show)
+    expect found == shown_after(acknowledged) or found == shown_after(acknowledged + 1)
+    power_loss()
+    expect run_command("club", input: show) == found
+  })
+}
+
+fn shown_after(round: Int) -> CommandResult {
+  reports = if round == 0 {
+    "cy sees no reports\ncy found no okafor"
+  } else {
+    "cy sees: okafor\ncy read okafor: {round}"
+  }
+
+  CommandResult {
+    stdout: "cy began\n{reports}\ncy found no silva\ncy found no ito\ncy abandoned\n",
+  }
 }
