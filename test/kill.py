@@ -2,10 +2,10 @@
 """Kills the built program, $PROGRAM, at random moments as it recovers, commits, pins and vacuums."""
 import os
 import random
-import subprocess
 import time
 
-PROGRAM = os.environ["PROGRAM"]
+from scout import attempt, commit, run, start
+
 PROSPECTS = ["ito", "okafor", "silva"]
 KILLS = 100
 BUFFER_SIZE = 1 << 20
@@ -20,49 +20,39 @@ def reports_of(revision):
     return {name: f"{revision} {name} " + "x" * 3000 for name in PROSPECTS if name != deleted}
 
 
-def write_script(first_revision):
-    with open("script", "w") as script:
-        script.write("begin bo\nwrite bo uncommitted Never saved\n")
-        for revision in range(first_revision, first_revision + 200):
-            script.write("begin dee\nwrite dee lost Never saved\nwrite dee okafor Never saved\n")
-            script.write("begin ann\n")
-            reports = reports_of(revision)
-            for name in PROSPECTS:
-                if name in reports:
-                    script.write(f"write ann {name} {reports[name]}\n")
-                else:
-                    script.write(f"delete ann {name}\n")
-            script.write("commit ann\ncommit dee\n")
-            if revision % 3 == 0:
-                script.write("vacuum\n")
+def small_commits(first_revision):
+    """ann commits each revision, dee loses a conflict with it, and bo never commits."""
+    steps = ["begin bo", "write bo uncommitted Never saved"]
+    for revision in range(first_revision, first_revision + 200):
+        steps += ["begin dee", "write dee lost Never saved", "write dee okafor Never saved"]
+        reports = reports_of(revision)
+        steps += [*commit({name: reports.get(name) for name in PROSPECTS}), "commit dee"]
+        if revision % 3 == 0:
+            steps.append("vacuum")
+    return steps
 
 
-def answers_before_kill(store, answers_first):
+def answers_before_kill(store, steps, answers_first):
     """Kills a run soon after it has given that many answers, and returns all that it gave."""
-    with subprocess.Popen([PROGRAM, store, "script"], stdout=subprocess.PIPE, text=True) as run:
-        answers = [run.stdout.readline() for _ in range(answers_first)]
+    with start(store, steps) as running:
+        answers = [running.stdout.readline() for _ in range(answers_first)]
         time.sleep(random.uniform(0, 0.006))
-        run.kill()
-        answers += run.stdout.readlines()
-    assert run.returncode in (0, -9), run.returncode
+        running.kill()
+        answers += running.stdout.readlines()
+    assert running.returncode in (0, -9), running.returncode
     return answers
 
 
-def run_and_kill(answers_first):
+def run_and_kill(steps, answers_first):
     """Returns the number of commits that were acknowledged before the kill."""
-    answers = answers_before_kill("club", answers_first)
+    answers = answers_before_kill("club", steps, answers_first)
     assert "dee committed\n" not in answers
     return answers.count("ann committed\n")
 
 
-def answers_to(store, script):
-    return subprocess.check_output([PROGRAM, store], input=script, text=True).splitlines()
-
-
 def saved_revision():
     """Returns the revision that the store holds, which has to be whole."""
-    script = "begin cy\nlist cy\n" + "".join(f"read cy {name}\n" for name in PROSPECTS)
-    lines = answers_to("club", script)
+    lines = run("club", ["begin cy", "list cy", *(f"read cy {name}" for name in PROSPECTS)])
     assert os.listdir("club") == ["reports.log"]
     if lines[1] == "cy sees no reports":
         return 0
@@ -77,77 +67,88 @@ def saved_revision():
 def kill_small_commits():
     revision = 0
     for _ in range(KILLS):
-        write_script(revision + 1)
-        acknowledged = revision + run_and_kill(random.randrange(70))
-        with open("script", "w") as script:
-            script.write("vacuum\n")
-        run_and_kill(0)  # This one is aimed at the recovery.
+        acknowledged = revision + run_and_kill(small_commits(revision + 1), random.randrange(70))
+        run_and_kill(["vacuum"], 0)  # This one is aimed at the recovery.
         revision = saved_revision()
         assert acknowledged <= revision <= acknowledged + 1, (acknowledged, revision)
 
     print(f"{revision} commits survived {2 * KILLS} kills")
 
 
+def pinning_work(last):
+    """Each revision is pinned, and the one before it is then unpinned and vacuumed away.
+
+    Returns the steps, and the pins at first and after each change to them.
+    """
+    steps, states = [], [{"deadline": 1, f"r{last}": last}]
+    for revision in range(last + 1, last + 200):
+        new, old = f"r{revision}", f"r{revision - 1}"
+        steps += [*commit({"okafor": revision}), f"pin {new}"]
+        states.append({**states[-1], new: revision})
+        steps += [f"unpin {old}", "vacuum"]
+        states.append({"deadline": 1, new: revision})
+    return steps, states
+
+
 def kill_pinning():
-    """Each revision is pinned, and the one before it is then unpinned and vacuumed away."""
-    def commit(revision):
-        return f"begin ann\nwrite ann okafor {revision}\ncommit ann\n"
-
-    answers_to("pinned", commit(1) + "pin deadline\n")
+    run("pinned", [*commit({"okafor": 1}), "pin deadline"])
     for _ in range(PINNING_KILLS):
-        last = int(answers_to("pinned", "begin cy\nread cy okafor\n")[1].split()[-1])
-        answers_to("pinned", f"pin r{last}\n")
-        with open("script", "w") as script:
-            for revision in range(last + 1, last + 200):
-                script.write(f"{commit(revision)}pin r{revision}\nunpin r{revision - 1}\nvacuum\n")
-        answers = answers_before_kill("pinned", random.randrange(40))
+        last = int(run("pinned", ["begin cy", "read cy okafor"])[1].split()[-1])
+        run("pinned", [f"pin r{last}"])
+        steps, states = pinning_work(last)
+        answers = answers_before_kill("pinned", steps, random.randrange(40))
 
-        # The pins after each change to them. One more may have been saved than was answered.
-        states = [[last + i // 2, last + (i + 1) // 2] for i in range(400)]
+        # One more change may have been saved than was answered.
         done = sum(answer.startswith(("pinned", "unpinned")) for answer in answers)
-        listed = answers_to("pinned", "pins\n")[0].removeprefix("pins: ").split(", ")
+        listed = run("pinned", ["pins"])[0].removeprefix("pins: ").split(", ")
         pins = {pin.split()[0]: int(pin.split()[-1]) for pin in listed}
-        expected = [{"deadline": 1, **{f"r{n}": n for n in state}} for state in states]
-        assert pins in expected[done:done + 2], (pins, last, done)
+        assert pins in states[done:done + 2], (pins, last, done)
 
         for name, revision in pins.items():
-            read = answers_to("pinned", f"vacuum\nbegin old {name}\nread old okafor\n")[2]
+            read = run("pinned", ["vacuum", f"begin old {name}", "read old okafor"])[2]
             assert read == f"old read okafor: {revision}", (name, read)
-        answers_to("pinned", "".join(f"unpin {name}\n" for name in pins if name != "deadline"))
+        run("pinned", [f"unpin {name}" for name in pins if name != "deadline"])
 
     print(f"the pins survived {PINNING_KILLS} kills")
 
 
+def sparing_work(chain, revisions):
+    """Each revision is followed by a vacuum that spares three commits.
+
+    Returns the steps, and okafor's chain at first and after each commit and each vacuum.
+    """
+    steps, states = [], [chain]
+    for revision in revisions:
+        steps += commit({"okafor": revision})
+        states.append(states[-1] + [revision])
+        steps.append("vacuum keep 3")
+        states.append(states[-1][-3:])
+    return steps, states
+
+
 def kill_sparing():
-    """Each revision is followed by a vacuum that spares three commits."""
-    def write_revisions(revisions):
-        with open("script", "w") as script:
-            for revision in revisions:
-                script.write(f"begin ann\nwrite ann okafor {revision}\ncommit ann\nvacuum keep 3\n")
+    def read_at(number):
+        return attempt("spared", [f"begin old {number}", "read old okafor"])
 
-    def read_at(commit):
-        script = f"begin old {commit}\nread old okafor\n"
-        return subprocess.run([PROGRAM, "spared"], input=script, text=True, capture_output=True)
-
-    last = 3
-    write_revisions(range(1, last + 1))
-    subprocess.check_output([PROGRAM, "spared", "script"])
+    chain = [1, 2, 3]
+    steps, _ = sparing_work([], chain)
+    run("spared", steps)
     for _ in range(SPARING_KILLS):
-        write_revisions(range(last + 1, last + 200))
-        answers = answers_before_kill("spared", random.randrange(4, 40))
+        last = chain[-1]
+        steps, states = sparing_work(chain, range(last + 1, last + 200))
+        answers = answers_before_kill("spared", steps, random.randrange(4, 40))
 
-        # The chain after each commit and vacuum. One more may have been saved than was answered.
-        states = [list(range(last - 2 + i // 2, last + 1 + (i + 1) // 2)) for i in range(400)]
+        # One more commit or vacuum may have been saved than was answered.
         done = sum(answer.startswith(("ann committed", "vacuum")) for answer in answers)
-        listed = answers_to("spared", "versions okafor\n")[0].split(", ")
+        listed = run("spared", ["versions okafor"])[0].split(", ")
         chain = [int(version.split()[-1]) for version in listed]
         assert chain in states[done:done + 2], (chain, last, done)
 
         assert "out of reach" in read_at(chain[0] - 1).stderr, chain
-        for commit in chain:
-            assert f"old read okafor: {commit}\n" in read_at(commit).stdout, (chain, commit)
-        answers_to("spared", "vacuum keep 3\n")
-        last = chain[-1]
+        for number in chain:
+            assert f"old read okafor: {number}\n" in read_at(number).stdout, (chain, number)
+        run("spared", ["vacuum keep 3"])
+        chain = chain[-3:]
 
     print(f"the spared commits survived {SPARING_KILLS} kills")
 
@@ -155,29 +156,27 @@ def kill_sparing():
 def kill_large_commits():
     """Kills a 60 MB commit once some of its buffers have reached the file."""
     names = [f"p{i:03}" for i in range(600)]
-    with open("script", "w") as script:
-        script.write("begin ann\ndelete ann okafor\n")
-        script.writelines(f"write ann {name} {'x' * 100_000}\n" for name in names)
-        script.write("commit ann\n")
+    steps = commit({"okafor": None, **{name: "x" * 100_000 for name in names}})
 
+    log = "large/reports.log"
     undone = 0
     for _ in range(LARGE_COMMIT_KILLS):
-        answers_to("large", "begin bo\nwrite bo okafor Quick\ncommit bo\n")
+        run("large", commit({"okafor": "Quick"}))
         size_at_kill = random.randrange(2, 30) * BUFFER_SIZE
         with open("answers", "w") as answers:
-            with subprocess.Popen([PROGRAM, "large", "script"], stdout=answers) as run:
-                while run.poll() is None and os.path.getsize("large/reports.log") < size_at_kill:
+            with start("large", steps, stdout=answers) as running:
+                while running.poll() is None and os.path.getsize(log) < size_at_kill:
                     pass
-                run.kill()
-        assert run.returncode in (0, -9), run.returncode
+                running.kill()
+        assert running.returncode in (0, -9), running.returncode
 
-        listed = answers_to("large", "begin cy\nlist cy\n")[1]
+        listed = run("large", ["begin cy", "list cy"])[1]
         with open("answers") as answers:
             if listed == "cy sees: okafor" and "ann committed\n" not in answers:
                 undone += 1
             else:
                 assert listed == "cy sees: " + " ".join(names), listed[:200]
-        os.remove("large/reports.log")
+        os.remove(log)
 
     print(f"{undone} of {LARGE_COMMIT_KILLS} large commits were cut off, and left no trace")
 

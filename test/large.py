@@ -1,24 +1,15 @@
 #!/usr/bin/env python3
 """Runs the built program, $PROGRAM, on many reports, readers and pins, a long chain and text."""
 import os
-import subprocess
 
-PROGRAM = os.environ["PROGRAM"]
+from scout import commit, run
+
 SEAL_SIZE = 16
-
-
-def run(store, steps):
-    script = "".join(f"{step}\n" for step in steps)
-    return subprocess.check_output([PROGRAM, store], input=script, text=True).splitlines()
-
-
-def commit(reports):
-    return ["begin ann", *(f"write ann {name} {text}" for name, text in reports), "commit ann"]
 
 
 def many_reports(count):
     def revision(number):
-        return commit((f"p{i}", f"revision {number} of {i}") for i in range(count))
+        return commit({f"p{i}": f"revision {number} of {i}" for i in range(count)})
 
     run("many", revision(1))
     size = os.path.getsize("many/reports.log")
@@ -35,7 +26,7 @@ def many_reports(count):
 def long_chain(length):
     steps = []
     for i in range(length):
-        steps += commit([("okafor", i)])
+        steps += commit({"okafor": i})
         if i % 2 == 1:
             steps.append(f"begin r{i}")
     readers = range(1, length, 2)
@@ -46,8 +37,8 @@ def long_chain(length):
 
 def large_restore(count):
     names = sorted(f"p{i}" for i in range(count))
-    run("restored", [*commit((name, f"on {name}") for name in names), "pin deadline"])
-    run("restored", [*commit((name, "a mistake") for name in names), "vacuum"])
+    run("restored", [*commit({name: f"on {name}" for name in names}), "pin deadline"])
+    run("restored", [*commit({name: "a mistake" for name in names}), "vacuum"])
 
     one_by_one = [f"restore bo deadline {name}" for name in names[:count // 2]]
     answers = run("restored", [
@@ -72,7 +63,7 @@ def large_restore(count):
 def many_pins(length):
     steps = []
     for i in range(1, length + 1):
-        steps += commit([("okafor", i)])
+        steps += commit({"okafor": i})
         if i % 2 == 0:
             steps.append(f"pin p{i}")
     assert run("pins", [*steps, "vacuum"])[-1] == f"vacuum removed {length // 2:,} versions"
@@ -84,9 +75,9 @@ def many_pins(length):
 
 def many_spared(count, length):
     """Beside many reports that don't change, one gets a long chain, and half of that is spared."""
-    steps = commit((f"p{i}", "unchanged") for i in range(count))
+    steps = commit({f"p{i}": "unchanged" for i in range(count)})
     for i in range(2, length + 1):
-        steps += commit([("okafor", i)])
+        steps += commit({"okafor": i})
     spared = range(length // 2 + 1, length + 1)
     assert run("spared", [*steps, "vacuum keep " + "9" * 1_000_000])[-1].endswith(" 0 versions")
     answers = run("spared", [f"vacuum keep {len(spared)}"])
@@ -98,7 +89,7 @@ def many_spared(count, length):
 
 def long_text(size):
     text = "quick " * (size // 6) + "feet"
-    run("long", commit([("okafor", "draft")]) + commit([("okafor", text)]))
+    run("long", commit({"okafor": "draft"}) + commit({"okafor": text}))
     assert run("long", ["vacuum", "begin bo", "read bo okafor"])[2] == f"bo read okafor: {text}"
 
 

@@ -4,29 +4,20 @@ import os
 import signal
 import subprocess
 
-PROGRAM = os.environ["PROGRAM"]
+from scout import commit, run, script_of, start
+
 MARK_END = 36
-
-
-def run(store, script):
-    return subprocess.check_output([PROGRAM, store], input=script, text=True)
-
-
-def commit(name, text):
-    return f"begin a\nwrite a {name} {text}\ncommit a\n"
 
 
 def backup_during_large_commit(store, count):
     """Returns False if this script was held up for so long that it missed the commit."""
     log = f"{store}/reports.log"
-    run(store, commit("okafor", "Grade 9"))
+    run(store, commit({"okafor": "Grade 9"}))
     subprocess.check_call(["cp", log, "backup"])
-    with open("script", "w") as script:
-        script.writelines(["begin t\n", *(f"write t r{i} Quick feet\n" for i in range(count))])
-        script.write("commit t\n")
+    steps = commit({f"r{i}": "Quick feet" for i in range(count)})
 
     with open("answers", "w") as answers:
-        with subprocess.Popen([PROGRAM, store, "script"], stdout=answers) as running:
+        with start(store, steps, stdout=answers) as running:
             while running.poll() is None and os.path.getsize(log) == os.path.getsize("backup"):
                 pass
             running.send_signal(signal.SIGSTOP)  # So the commit can't end while cp starts.
@@ -37,30 +28,30 @@ def backup_during_large_commit(store, count):
     if has_mark_moved:
         return False
     with open("answers") as answers:
-        assert "t committed\n" not in answers, "the lost commit was acknowledged"
+        assert "ann committed\n" not in answers, "the lost commit was acknowledged"
     assert running.returncode == 2, running.returncode
     return True
 
 
 def other_log_during_transaction(name, cp, ending):
     ours, other = f"{name}-ours", f"{name}-other"
-    run(ours, commit("okafor", "Grade 9") + ending)
-    run(other, commit("okafor", "Grade 2") + ending)
+    run(ours, commit({"okafor": "Grade 9"}) + ending)
+    run(other, commit({"okafor": "Grade 2"}) + ending)
 
-    pipes = {"stdin": subprocess.PIPE, "stdout": subprocess.PIPE}
-    with subprocess.Popen([PROGRAM, ours], text=True, **pipes) as running:
+    with start(ours) as running:
         print("begin t\nread t okafor", file=running.stdin, flush=True)
         assert running.stdout.readline() == "t began\n"
         assert running.stdout.readline() == "t read okafor: Grade 9\n"
         subprocess.check_call(["touch", "-r", f"{ours}/reports.log", f"{other}/reports.log"])
         subprocess.check_call([*cp, f"{other}/reports.log", f"{ours}/reports.log"])
-        answers, _ = running.communicate("read t okafor\nwrite t silva New\ncommit t\n")
+        later_steps = ["read t okafor", "write t silva New", "commit t"]
+        answers, _ = running.communicate(script_of(later_steps))
 
     assert (running.returncode, answers) == (2, ""), (running.returncode, answers)
     subprocess.check_call(["diff", "-r", ours, other])
 
 
 assert any(backup_during_large_commit(f"large{attempt}", 1_000_000) for attempt in range(5))
-other_log_during_transaction("plain", ["cp"], "")
-other_log_during_transaction("same-time", ["cp", "-p"], "")
-other_log_during_transaction("same-ending", ["cp"], commit("ito", "Brave " * 10_000))
+other_log_during_transaction("plain", ["cp"], [])
+other_log_during_transaction("same-time", ["cp", "-p"], [])
+other_log_during_transaction("same-ending", ["cp"], commit({"ito": "Brave " * 10_000}))
