@@ -149,7 +149,8 @@ pub fn Workload.run(self, buffer_size: Size, set_fault: fn()) -> Int {
     }
   } catch e {
     // The change that fails may be the one that gives a vacuum's draft its permissions.
-    expect e is io.Error(_) | LogError(:would_narrow_permissions)
+    is_vacuum = @steps()[acknowledged] is :vacuum(_, _)
+    expect e is io.Error(_) or (is_vacuum and e is LogError(:would_narrow_permissions))
   }
 
   acknowledged
