@@ -83,7 +83,7 @@ test "the number of commits to keep is ASCII digits, and at least 1" {
   expect parse("vacuum keep {word}") fails SyntaxError.bad_count(_)
 }
 
-test "nothing else may follow vacuum" {
+test "only the word keep and a number may follow vacuum" {
   rest = each("2", "keep", "keep2", "Keep 2", "2 keep", "keep 2 3", "keep 2 # nightly")
   expect parse("vacuum {rest}") fails SyntaxError.wrong_operands("vacuum [keep N]")
 }

@@ -288,7 +288,7 @@ test "sparing a commit that's already out of reach doesn't bring it back" {
   expect Store.open("club").commit_at(:commit(1)) fails Misuse.out_of_reach(1, 2)
 }
 
-test "what's left of such a commit is still kept, as it would be for a pin" {
+test "what's left of a spared commit that's out of reach is kept, as it would be for a pin" {
   var store = Store.open("club")
   store.save("okafor", "first")
   _ = store.pin("deadline", none)
