@@ -174,6 +174,7 @@ pub fn Chain.pruned(
 
   var kept = List<Version>()
   for i, version in @versions {
+    // All that is kept comes before this version, so pushing it leaves the chain in order.
     invariant every earlier in kept { @versions[..i].has(earlier) }
     invariant every snapshot: CommitNumber {
       if (snapshot >= first_spared or is_open_or_future(snapshot, readers, @versions))
